@@ -1,0 +1,106 @@
+// Reads a typed sketch into its heads and names.
+import unicode
+import ./geometry { Point }
+
+// `is_held` marks a child on a lap or in someone's arms.
+pub data Head { at: Point, is_held: Bool = false }
+
+// A name as it's typed. It covers `width` columns from `at`.
+pub data Label { text: Text, at: Point, width: Int }
+
+// Both lists are in reading order.
+pub data Sketch { heads: List<Head> = [], labels: List<Label> = [] }
+
+pub type Mistake = no_heads | tab(Point) | stray(Point, Char) | not_a_name(Point, Text)
+
+pub fn Mistake.message(self) -> Text {
+  match self {
+    :no_heads => "the sketch has no heads. Mark each one with @"
+    :tab(at) => "{at.describe()}: a tab has no fixed width. Use spaces"
+    :stray(at, c) => "{at.describe()}: {describe_char(c)} has no meaning in a sketch"
+    :not_a_name(at, text) => "{at.describe()}: \"{text}\" isn't a name. Write ? if it's unknown"
+  }
+}
+
+fn describe_char(c: Char) -> Text {
+  if unicode.is_printable(c) { "\"{c}\"" } else { "U+{Int(c).hex(4).upper_ascii()}" }
+}
+
+// A label of question marks says that the name isn't known.
+pub fn Label.is_unknown(self) -> Bool { @text.bytes.all(byte => byte is '?' | ' ') }
+
+pub fn read(text: Str) -> Sketch {
+  var sketch = Sketch {}
+  for index, line in text.lines() {
+    if not line.trim_start().starts_with("#") { sketch.add_line(index + 1, line.char_list()) }
+  }
+
+  if sketch.heads.is_empty() { fail Mistake.no_heads }
+  sketch
+}
+
+fn Sketch.add_line(edit self, line: Int, chars: [Char]) {
+  var index = 0, column = 1
+  while index < chars.size {
+    at = Point { line, column }
+    first = chars[index]
+    size = if is_name_char(first) { name_size(chars[index..]) } else { 1 }
+    token = chars[index..index + size]
+    width = token.sum(c => unicode.char_width(c))
+
+    match first {
+      '@' => @heads.push(Head { at })
+      '*' => @heads.push(Head { at, is_held: true })
+      '\t' => fail Mistake.tab(at)
+      else => if is_name_char(first) {
+        @labels.push(read_label(token, at, width))
+      } else if not is_blank(first) {
+        fail Mistake.stray(at, first)
+      }
+    }
+
+    index += size
+    column += width
+  }
+}
+
+fn read_label(chars: [Char], at: Point, width: Int) -> Label {
+  var text = ""
+  for c in chars {
+    text.push_char(if is_blank(c) { ' ' } else { c })
+  }
+
+  label = Label { text, at, width }
+  if not label.is_unknown() and not chars.any(c => unicode.is_letter(c) or unicode.is_digit(c)) {
+    fail Mistake.not_a_name(at, label.text)
+  }
+
+  label
+}
+
+// A name goes on across a single space or hyphen, as in "Marie-Ange Diarra".
+fn name_size(chars: [Char]) -> Int {
+  var size = 0
+  for index, c in chars {
+    if is_name_char(c) {
+      size = index + 1
+    } else if index > size or not (is_blank(c) or c == '-') {
+      break
+    }
+  }
+
+  size
+}
+
+// A semicolon is left out, so that a caption can always use it to separate names.
+fn is_name_char(c: Char) -> Bool {
+  unicode.is_letter(c)
+    or unicode.is_digit(c)
+    or unicode.category(c) is :nonspacing_mark | :spacing_mark
+    or c is '.' | ',' | '?' | '&' | '(' | ')' | '[' | ']'
+    or c is '\'' | '"' | '‘' | '’' | '“' | '”' | '«' | '»'
+    or c is '\u{200c}' | '\u{200d}'  // Some scripts are spelled with these joiners.
+}
+
+// French keyboards and word processors put in no-break spaces, which look like any other.
+fn is_blank(c: Char) -> Bool { unicode.category(c) is :space_separator }

@@ -1,0 +1,65 @@
+fn at(line: Int, column: Int) -> Point { Point { line, column } }
+
+fn names(text: Str) -> List<Text> { read(text).labels.map(label => label.text) }
+
+fn refusal(text: Str) -> Text {
+  _ = read(text) catch mistake { return mistake.message() }
+  "accepted"
+}
+
+test "heads and names are found where they're typed" {
+  expect read(" @ Awa\n\n   *") == Sketch {
+    heads: [Head { at: at(1, 2) }, Head { at: at(3, 4), is_held: true }],
+    labels: [Label { text: "Awa", at: at(1, 4), width: 3 }],
+  }
+}
+
+test "a name has single spaces and hyphens, and ends at two spaces or a head" {
+  expect names("@ Marie-Ange N'Diaye  J.-P. Koné@Ɲɛlɛ (2) @ ?")
+    == ["Marie-Ange N'Diaye", "J.-P. Koné", "Ɲɛlɛ (2)", "?"]
+  expect names("@ Awa\u{a0}Sy") == ["Awa Sy"]
+}
+
+test "question marks alone stand for an unknown name" {
+  expect read("@ ?  ? ?  Awa ?").labels.map(label => label.is_unknown()) == [true, true, false]
+}
+
+test "columns are counted as they look, and not in bytes" {
+  expect read(each("Keïta @", "Kei\u{308}ta @", "王小a @")).heads == [Head { at: at(1, 7) }]
+}
+
+test "comments, a byte-order mark and CR LF move nothing" {
+  expect read("\u{feff}@\r\n # Sitting 12 @ noon\r\n@\r\n").heads.map(head => head.at)
+    == [at(1, 1), at(3, 1)]
+}
+
+test "what can't be read for sure is refused, with its place" {
+  expect refusal(each("", "O Awa")) == "the sketch has no heads. Mark each one with @"
+  expect refusal("@\tAwa") == "line 1, column 2: a tab has no fixed width. Use spaces"
+  expect refusal("\n@ > Awa") == "line 2, column 3: \">\" has no meaning in a sketch"
+  expect refusal("@ A\u{1b}") == "line 1, column 4: U+001B has no meaning in a sketch"
+  expect refusal("@ ...") == "line 1, column 3: \"...\" isn't a name. Write ? if it's unknown"
+}
+
+table Piece | text: Str {
+  head      | "@"
+  child     | "*"
+  space     | " "
+  word      | "Sy"
+  unknown   | "?"
+  newline   | "\n"
+}
+
+test "every mark is one head, whatever it touches" (pieces: List<Piece>) {
+  text = "@" + pieces.map(piece => piece.text).join("")
+  var expected = List<Head>()
+  for line, typed in text.lines() {
+    for column, byte in typed.bytes {
+      if byte is '@' | '*' {
+        expected.push(Head { at: at(line + 1, column + 1), is_held: byte == '*' })
+      }
+    }
+  }
+
+  expect read(text).heads == expected
+}
