@@ -13,6 +13,10 @@ pub fn squared_distance(a: Point, b: Point) -> Int {
   across * across + down * down
 }
 
+pub fn Point.moved(self, down: Int, across: Int) -> Point {
+  Point { line: @line + down, column: @column + across }
+}
+
 pub fn Point.describe(self) -> Text { "line {@line}, column {@column}" }
 
 expect squared_distance(Point { line: 1, column: 1 }, Point { line: 3, column: 4 }) == 25

@@ -1,5 +1,6 @@
 // Decides which head each name belongs to. Whatever is in doubt becomes a query.
 import ./geometry { Point, squared_distance }
+import ./leaders { Leader }
 import ./sketch { Head, Label, Sketch }
 
 // A name is beside a head if it's within five columns or two lines of it.
@@ -10,6 +11,10 @@ pub data Person { head: Head, label: Label? }
 pub type Query =
   | torn(Label, List<Point>)     // The name is equally close to these heads.
   | adrift(Label)                // The name is beside no head.
+  | forked(Label, List<Point>)   // The name's line leads to all of these heads.
+  | dead_end(Label)              // The name's line leads to no head.
+  | tangled(Label)               // The name is on several lines, or shares its line.
+  | unlabeled(Point)             // The line that starts here has no name.
   | crowded(Point, List<Label>)  // All of these names are for one head.
 
 pub data Naming { people: List<Person>, queries: List<Query> }
@@ -26,10 +31,23 @@ pub fn Person.name(self) -> Str? {
 // Each name is judged by itself. Settling a tie by which head is still free would be a guess, since
 // some heads have no name.
 pub fn attach(sketch: Sketch) -> Naming {
+  lines = leaders.trace(sketch)
   readings =
-    sketch.labels.map(label => Reading { label, verdict: by_nearness(label, sketch.heads) })
+    sketch.labels.map(label => Reading { label, verdict: judge(label, sketch.heads, lines) })
   people = sketch.heads.map(head => Person { head, label: sole_label(head.at, readings) })
-  Naming { people, queries: queries(sketch.heads, readings) }
+  Naming { people, queries: queries(sketch.heads, readings, lines) }
+}
+
+// A name that's on a leader line never falls back to the head beside it.
+fn judge(label: Label, heads: [Head], lines: [Leader]) -> Verdict {
+  own_lines = lines.filter(line => line.labels.has(label))
+  if own_lines.is_empty() { return by_nearness(label, heads) }
+  if own_lines.size > 1 or own_lines[0].labels.size > 1 { return :doubtful(:tangled(label)) }
+  match own_lines[0].heads {
+    [] => :doubtful(:dead_end(label))
+    [head] => :belongs(head)
+    else => :doubtful(:forked(label, own_lines[0].heads))
+  }
 }
 
 fn by_nearness(label: Label, heads: [Head]) -> Verdict {
@@ -53,7 +71,7 @@ fn sole_label(head: Point, readings: [Reading]) -> Label? {
   if rivals.size == 1 { rivals[0].label } else { none }
 }
 
-fn queries(heads: [Head], readings: [Reading]) -> List<Query> {
+fn queries(heads: [Head], readings: [Reading], lines: [Leader]) -> List<Query> {
   var found = List<Query>()
   for reading in readings {
     if reading.verdict is :doubtful(query) { found.push(query) }
@@ -66,21 +84,31 @@ fn queries(heads: [Head], readings: [Reading]) -> List<Query> {
     }
   }
 
+  for line in lines {
+    if line.labels.is_empty() { found.push(:unlabeled(line.start)) }
+  }
+
   found
 }
 
 pub fn Query.message(self) -> Text {
   match self {
-    :torn(label, heads) => {
-      places = heads.map(head => head.describe()).join(" and at ")
-      "{quote(label)} is equally close to the heads at {places}. Which is it?"
-    }
+    :torn(label, heads) => "{quote(label)} is equally close to {list_heads(heads)}. Which is it?"
     :adrift(label) => "{quote(label)} isn't beside any head. Whose name is it?"
+    :forked(label, heads) =>
+      "the leader from {quote(label)} could lead to {list_heads(heads)}. Which is it?"
+    :dead_end(label) => "the leader from {quote(label)} reaches no head. Whose name is it?"
+    :tangled(label) => "{quote(label)} shares a leader, or has more than one. Whose name is it?"
+    :unlabeled(start) => "the leader at {start.describe()} reaches no name. Which is it for?"
     :crowded(head, labels) => {
       names = labels.map(label => quote(label)).join(" and ")
       "the head at {head.describe()} is named {names}. Which is right?"
     }
   }
+}
+
+fn list_heads(heads: [Point]) -> Text {
+  "the heads at " + heads.map(head => head.describe()).join(" and at ")
 }
 
 fn quote(label: Label) -> Text { "\"{label.text}\" ({label.at.describe()})" }

@@ -1,4 +1,4 @@
-// Reads a typed sketch into its heads and names.
+// Reads a typed sketch into its heads, its names and the strokes of its leader lines.
 import unicode
 import ./geometry { Point }
 
@@ -8,8 +8,13 @@ pub data Head { at: Point, is_held: Bool = false }
 // A name as it's typed. It covers `width` columns from `at`.
 pub data Label { text: Text, at: Point, width: Int }
 
-// Both lists are in reading order.
-pub data Sketch { heads: List<Head> = [], labels: List<Label> = [] }
+pub type Shape = level | upright | rising | falling | corner
+
+// One character of a leader line.
+pub data Stroke { at: Point, shape: Shape }
+
+// Each list is in reading order.
+pub data Sketch { heads: List<Head> = [], labels: List<Label> = [], strokes: List<Stroke> = [] }
 
 pub type Mistake = no_heads | tab(Point) | stray(Point, Char) | not_a_name(Point, Text)
 
@@ -27,7 +32,7 @@ fn describe_char(c: Char) -> Text {
 }
 
 // A label of question marks says that the name isn't known.
-pub fn Label.is_unknown(self) -> Bool { @text.bytes.all(byte => byte is '?' | ' ') }
+pub fn Label.is_unknown(self) -> Bool { @text.bytes.all(byte => byte is '?' | ' ' | '-') }
 
 pub fn read(text: Str) -> Sketch {
   var sketch = Sketch {}
@@ -51,6 +56,11 @@ fn Sketch.add_line(edit self, line: Int, chars: [Char]) {
     match first {
       '@' => @heads.push(Head { at })
       '*' => @heads.push(Head { at, is_held: true })
+      '-' => @strokes.push(Stroke { at, shape: :level })
+      '|' => @strokes.push(Stroke { at, shape: :upright })
+      '/' => @strokes.push(Stroke { at, shape: :rising })
+      '\\' => @strokes.push(Stroke { at, shape: :falling })
+      '+' => @strokes.push(Stroke { at, shape: :corner })
       '\t' => fail Mistake.tab(at)
       else => if is_name_char(first) {
         @labels.push(read_label(token, at, width))

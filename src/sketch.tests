@@ -20,8 +20,14 @@ test "a name has single spaces and hyphens, and ends at two spaces or a head" {
   expect names("@ Awa\u{a0}Sy") == ["Awa Sy"]
 }
 
+test "a hyphen that isn't between letters is part of a leader line" {
+  expect names("Sy-@-Awa--Ba - Ly") == ["Sy", "Awa", "Ba", "Ly"]
+  expect read("Jean-Paul-@").strokes == [Stroke { at: at(1, 10), shape: :level }]
+}
+
 test "question marks alone stand for an unknown name" {
-  expect read("@ ?  ? ?  Awa ?").labels.map(label => label.is_unknown()) == [true, true, false]
+  expect read("@ ?  ? ?  ?-?  Awa ?").labels.map(label => label.is_unknown())
+    == [true, true, true, false]
 }
 
 test "columns are counted as they look, and not in bytes" {
@@ -46,6 +52,7 @@ table Piece | text: Str {
   child     | "*"
   space     | " "
   word      | "Sy"
+  dash      | "-"
   unknown   | "?"
   newline   | "\n"
 }

@@ -1,0 +1,118 @@
+// Follows the leader lines in a sketch, to find what each one joins.
+import graph
+import ./geometry { Point, squared_distance }
+import ./sketch { Label, Sketch, Stroke }
+
+// A line may stop short of its target by two columns, or by a line and a column.
+const squared_reach = 5
+
+// All the strokes that are joined together, and what they lead to. `start` is the first stroke.
+pub data Leader { start: Point, labels: List<Label> = [], heads: List<Point> = [] }
+
+// What's typed in one place. The numbers are positions in the sketch's lists.
+type Mark = head(Point) | label(Size) | stroke(Size)
+
+type Grid { marks: Map<Point, Mark>, strokes: List<Stroke> }
+
+pub fn trace(sketch: Sketch) -> List<Leader> {
+  grid = Grid.of(sketch)
+  contacts = sketch.strokes.map(stroke => grid.contacts(stroke))
+
+  var lines = graph.UnionFind.new()
+  for index, marks in contacts {
+    for mark in marks {
+      if mark is :stroke(other) { _ = lines.union(index, other) }
+    }
+  }
+
+  var leaders = Map<Size, Leader>()
+  for index, marks in contacts {
+    edit leader =
+      leaders.get_or_insert(lines.find(index), Leader { start: sketch.strokes[index].at })
+    for mark in marks {
+      match mark {
+        :head(at) => leader.heads.push_unique(at)
+        :label(number) => leader.labels.push_unique(sketch.labels[number])
+        :stroke(_) => {}
+      }
+    }
+  }
+
+  leaders.values()
+}
+
+fn Grid.of(sketch: Sketch) -> Grid {
+  var marks = Map<Point, Mark>()
+  for head in sketch.heads { marks[head.at] = :head(head.at) }
+  for index, stroke in sketch.strokes { marks[stroke.at] = :stroke(index) }
+  for index, label in sketch.labels {
+    for offset in 0..label.width { marks[label.at.moved(0, offset)] = :label(index) }
+  }
+
+  Grid { marks, strokes: sketch.strokes }
+}
+
+// Returns what a stroke points straight at, and also what's nearest to it where it ends a line.
+fn Grid.contacts(self, stroke: Stroke) -> List<Mark> {
+  joined =
+    around(stroke.at).filter(at => @stroke_at(at) is some(other) and are_joined(stroke, other))
+  var found = (joined + tips(stroke)).filter_map(at => @marks.get(at))
+  for tip in loose_tips(stroke, joined) {
+    found.append(@nearest_marks(tip, ignoring: joined + [stroke.at]))
+  }
+
+  found
+}
+
+fn Grid.stroke_at(self, at: Point) -> Stroke? {
+  if @marks.get(at) is some(:stroke(index)) { @strokes[index] } else { none }
+}
+
+// Returns all that are equally near, so that a line that ends between two heads leads to both.
+fn Grid.nearest_marks(self, tip: Point, ignoring: [Point]) -> List<Mark> {
+  in_reach = around(tip).filter(
+    at => squared_distance(tip, at) <= squared_reach and @marks.has(at) and not ignoring.has(at)
+  )
+  least = in_reach.map(at => squared_distance(tip, at)).min() else return []
+  in_reach.filter(at => squared_distance(tip, at) == least).filter_map(at => @marks.get(at))
+}
+
+// The places within a line and two columns of `center`.
+fn around(center: Point) -> List<Point> {
+  var places = List<Point>()
+  for down in -1..=1 {
+    for across in -2..=2 { places.push(center.moved(down, across)) }
+  }
+
+  places
+}
+
+// The places that a stroke points at. A corner only joins what points at it, or another corner.
+fn tips(stroke: Stroke) -> List<Point> {
+  (down, across) = match stroke.shape {
+    :level => (0, 1)
+    :upright => (1, 0)
+    :rising => (-1, 1)
+    :falling => (1, 1)
+    :corner => return []
+  }
+
+  [stroke.at.moved(-down, -across), stroke.at.moved(down, across)]
+}
+
+fn are_joined(a: Stroke, b: Stroke) -> Bool {
+  if a.shape is :corner and b.shape is :corner {
+    return (a.at.line - b.at.line).abs() + (a.at.column - b.at.column).abs() == 1
+  }
+
+  tips(a).has(b.at) or tips(b).has(a.at)
+}
+
+// A stroke in the middle of a line has no loose tip, so a line can pass close to a head.
+fn loose_tips(stroke: Stroke, joined: [Point]) -> List<Point> {
+  if joined.size > 1 { return [] }
+  if stroke.shape is :corner { return [stroke.at] }
+  [previous] = joined else return tips(stroke)
+  tips(stroke)
+    .filter(tip => squared_distance(tip, previous) > squared_distance(stroke.at, previous))
+}
