@@ -1,0 +1,121 @@
+// Discovers the rows that heads stand in.
+//
+// A row can curve so far that its ends are level with the middle of the next one, so rows can't be
+// told apart by their lines. They're grown from neighbor to neighbor, likeliest pair first.
+import ./geometry { Point, columns_per_line }
+
+// Heads from left to right.
+pub type Row = List<Point>
+
+// A row steps by one line at most, except where a steep curve carries it on from one end.
+const max_step = 1
+const max_step_at_end = 2
+
+// Two heads that may be neighbors in a row.
+data Link { left: Point, right: Point }
+
+// Returns the rows from back to front.
+pub fn find(heads: [Point]) -> List<Row> { back_to_front(grow(heads)) }
+
+fn grow(heads: [Point]) -> List<Row> {
+  links = possible_links(heads)
+  spacing = usual_spacing(links)
+  var rows = List<Row>(), row_of = Map<Point, Size>()
+  for index, head in heads {
+    rows.push([head])
+    row_of[head] = index
+  }
+
+  for link in links.sorted_by(link => link.cost(spacing)) {
+    left = row_of.get(link.left) else panic("links are between heads")
+    right = row_of.get(link.right) else panic("links are between heads")
+    if left == right { continue }
+    joined = join(rows[left], rows[right]) else continue
+    for head in rows[right] { row_of[head] = left }
+    rows[left] = joined
+    rows[right].clear()
+  }
+
+  rows.filter(row => not row.is_empty())
+}
+
+// Links each head to the next one to its right, on its own line and on each nearby line.
+fn possible_links(heads: [Point]) -> List<Link> {
+  by_line = heads.sorted_by(head => head.column).group_by(head => head.line)
+  var links = List<Link>()
+  for left in heads {
+    for step in -max_step_at_end..=max_step_at_end {
+      line = by_line.get(left.line + step) else continue
+      right = line.get(line.partition_point(head => head.column <= left.column)) else continue
+      if not is_stacked(left, right) { links.push(Link { left, right }) }
+    }
+  }
+
+  links
+}
+
+// True if one head is right in front of the other: at 45 degrees, or steeper.
+fn is_stacked(a: Point, b: Point) -> Bool {
+  (a.column - b.column).abs() <= step_between(a, b) * columns_per_line
+}
+
+fn step_between(a: Point, b: Point) -> Int { (a.line - b.line).abs() }
+
+fn Link.step(self) -> Int { step_between(@left, @right) }
+
+fn Link.width(self) -> Int { @right.column - @left.column }
+
+// The median number of columns from a head to the next. It's 0 if no two heads are nearly level.
+fn usual_spacing(links: [Link]) -> Int {
+  by_head = links.filter(link => link.step() <= max_step).group_by(link => link.left)
+  widths = by_head.values().filter_map(own => own.map(link => link.width()).min()).sorted()
+  if widths.is_empty() { 0 } else { widths[(widths.size - 1) / 2] }
+}
+
+// A step of one line costs as much as an empty place in the row, and a step of two lines costs two
+// and a half. So a row follows a curve sooner than it leaps a gap, however widely it's typed, but
+// doesn't swerve to take in a child between two neighbors.
+fn Link.cost(self, spacing: Int) -> Int {
+  half_places = match @step() {
+    0 => 0
+    1 => 2
+    else => 5
+  }
+
+  2 * @width() + half_places * spacing
+}
+
+// Returns the two as one row, or none if that would put heads side by side that aren't.
+fn join(a: Row, b: Row) -> Row? {
+  tagged = (a.map(head => (head, true)) + b.map(head => (head, false))).sorted_by(
+    ((head, _)) => head.column
+  )
+  var seams = List<Link>()
+  for i in 1..tagged.size {
+    if tagged[i - 1].1 != tagged[i].1 {
+      seams.push(Link { left: tagged[i - 1].0, right: tagged[i].0 })
+    }
+  }
+
+  allowed = if seams.size == 1 { max_step_at_end } else { max_step }
+  if seams.any(seam => seam.step() > allowed or is_stacked(seam.left, seam.right)) { return none }
+  tagged.map(((head, _)) => head)
+}
+
+// Rows are compared by how far they are from the longest one, since a short row at the low end of a
+// curve can have a lower average than the long row in front of it.
+fn back_to_front(rows: [Row]) -> List<Row> {
+  longest = rows.max_by(row => row.size) else return []
+  depths = rows.map(row => (mean_offset(row, longest), row))
+  depths.sorted_by(((depth, _)) => depth).map(((_, row)) => row)
+}
+
+fn mean_offset(row: Row, from: Row) -> F64 {
+  total = row.sum(head => {
+    nearest =
+      from.min_by(other => (other.column - head.column).abs()) else panic("a row has a head")
+    head.line - nearest.line
+  })
+
+  F64(total) / F64(row.size)
+}
