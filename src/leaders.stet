@@ -57,10 +57,8 @@ fn Grid.contacts(self, stroke: Stroke) -> List<Mark> {
   joined =
     around(stroke.at).filter(at => @stroke_at(at) is some(other) and are_joined(stroke, other))
   var found = (joined + tips(stroke)).filter_map(at => @marks.get(at))
-  for tip in loose_tips(stroke, joined) {
-    found.append(@nearest_marks(tip, ignoring: joined + [stroke.at]))
-  }
-
+  own = joined + [stroke.at]
+  for tip in loose_tips(stroke, joined) { found.append(@nearest_marks(tip, ignoring: own)) }
   found
 }
 

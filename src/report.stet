@@ -1,0 +1,13 @@
+// Turns the text of a sketch into all that the command prints.
+import ./caption
+import ./lineup
+import ./naming
+import ./sketch
+
+pub data Report { text: Text, queries: List<Text> }
+
+pub fn make(typed: Str) -> Report {
+  named = naming.attach(sketch.read(typed))
+  figures = lineup.arrange(named.people)
+  Report { text: caption.write(figures), queries: named.queries.map(query => query.message()) }
+}
