@@ -1,10 +1,11 @@
 import ./lineup
 import ./naming
+import ./sections
 import ./sketch
 
 fn caption(drawing: [Str]) -> List<Text> {
   people = naming.attach(sketch.read(drawing.join("\n"))).people
-  write(lineup.arrange(people)).lines().map(line => "{line}")
+  write(sections.divide(lineup.arrange(people))).lines().map(line => "{line}")
 }
 
 test "one person, and one row" {
@@ -35,5 +36,48 @@ test "names in N'Ko keep their sides" {
   expect caption(["@ ߊߥߊ  @ ߛߌ"]) == ["Left to right: ߊߥߊ\u{200e}, ߛߌ\u{200e}."]
 }
 
-expect [1, 2, 3, 4, 11, 13, 21, 112].map(number => ordinal(number)).join(" ")
-  == "1st 2nd 3rd 4th 11th 13th 21st 112th"
+test "a child on a lap is described by the sitter, and takes no place in the row" {
+  expect caption(["Sy @   Ba @   Ly @", "          @ Awa"])
+    == ["Left to right: Sy, Ba, Ly.", "In front of Ba: Awa."]
+}
+
+test "a held child is in no row, even when level with one" {
+  expect caption(["Sy @ *      @ Ba"])
+    == ["Left to right: Sy, Ba.", "To the right of Sy: [unidentified]."]
+  expect caption(["* Sy  * Ba"]) == ["Left to right: Sy, Ba."]
+}
+
+test "each side of a person is the viewer's" {
+  expect caption(["A *   *   * C", "", "", "  *   @   *", "", "", "F *   *   * H"])
+      .last_items(8)
+      .join("\n")
+      .replace("the unidentified person (1st from left)", "X")
+      .replace("[unidentified]", "?")
+    == """
+      Behind and to the left of X: A.
+      To the left of X: ?.
+      In front and to the left of X: F.
+      Behind X: ?.
+      In front of X: ?.
+      Behind and to the right of X: C.
+      To the right of X: ?.
+      In front and to the right of X: H.
+      """
+}
+
+test "a nearby person is placed if their name is missing or shared" {
+  expect caption(["@ Sy    @       @ Ly", "", "", "@ Ba    @       @ SY", "*       *       *"])
+      .last_items(3)
+    == [
+      "In front of Ba: [unidentified].",
+      "In front of the unidentified person (front row, 2nd from left): [unidentified].",
+      "In front of SY (front row, 3rd from left): [unidentified].",
+    ]
+}
+
+test "children in the same place are listed in order" {
+  expect caption(["   @ Sy", "", "A * * B"])[1] == "In front of Sy, left to right: A, B."
+  expect caption(["@ Sy", "", "* A", "", "* B"])[1] == "In front of Sy, top to bottom: A, B."
+  expect caption(["   @ Sy", "", "A * * B", "", "C *"])[1]
+    == "In front of Sy, left to right, upper before lower: A, C, B."
+}

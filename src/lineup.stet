@@ -3,20 +3,24 @@ import ./geometry { Point }
 import ./naming { Person }
 import ./rows
 
-// `row` is lower toward the back.
-pub data Figure { person: Person, row: Int }
+const placeholder = "[unidentified]"
 
-pub fn Figure.at(self) -> Point { @person.head.at }
+// `row` is lower toward the back, and is none for someone between rows.
+pub data Figure { person: Person, at: Point, row: Int? }
 
-// Lists the rows from back to front, each from left to right.
+// Lists the rows from back to front, and then those between rows, each from left to right.
 pub fn arrange(people: [Person]) -> List<Figure> {
-  row_of = number_rows(rows.find(people.map(person => person.head.at)))
-  figures = people.map(person => Figure {
-    person,
-    row: row_of.get(person.head.at) else panic("each head has a row"),
-  })
+  row_of = number_rows(find_rows(people))
+  figures =
+    people.map(person => Figure { person, at: person.head.at, row: row_of.get(person.head.at) })
+  figures.sorted_by(figure => (figure.row else Int.max_value(), figure.at.column, figure.at.line))
+}
 
-  figures.sorted_by(figure => (figure.row, figure.at().column))
+// A held child is in no row, unless there's nobody else to describe them by.
+fn find_rows(people: [Person]) -> List<rows.Row> {
+  heads = people.map(person => person.head)
+  found = rows.find(heads.filter(head => not head.is_held).map(head => head.at))
+  if found.is_empty() { rows.find(heads.map(head => head.at)) } else { found }
 }
 
 fn number_rows(found: [rows.Row]) -> Map<Point, Int> {
@@ -26,4 +30,17 @@ fn number_rows(found: [rows.Row]) -> Map<Point, Int> {
   }
 
   row_of
+}
+
+// Two names in Arabic or N'Ko script would swap sides on screen, unless a left-to-right mark comes
+// between them.
+pub fn Figure.shown_name(self) -> Text {
+  name = @person.name() else return placeholder
+  if name.char_list().any(c => is_right_to_left(c)) { "{name}\u{200e}" } else { name }
+}
+
+// These are the blocks that Unicode sets aside for right-to-left scripts.
+fn is_right_to_left(c: Char) -> Bool {
+  Int(c) is 0x590..=0x8ff | 0xfb1d..=0xfdff | 0xfe70..=0xfeff | 0x10800..=0x10fff
+    | 0x1e800..=0x1efff
 }

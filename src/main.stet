@@ -10,8 +10,8 @@ const exit_output_lost = 3
 
 // Writes a caption for a group portrait, from a typed sketch of it.
 //
-// In the sketch, @ is a head. Type each name beside its head, or join the two with a line of
-// - | / \ and +. With no SKETCH, it's read from standard input.
+// In the sketch, @ is a head and * is a child who's held. Type each name beside its head, or join
+// the two with a line of - | / \ and +. With no SKETCH, it's read from standard input.
 data Options { sketch: cli.FileOrDash? }
 
 Options is cli.Cli { sketch as "SKETCH" }

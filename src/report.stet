@@ -2,12 +2,13 @@
 import ./caption
 import ./lineup
 import ./naming
+import ./sections
 import ./sketch
 
 pub data Report { text: Text, queries: List<Text> }
 
 pub fn make(typed: Str) -> Report {
   named = naming.attach(sketch.read(typed))
-  figures = lineup.arrange(named.people)
-  Report { text: caption.write(figures), queries: named.queries.map(query => query.message()) }
+  parts = sections.divide(lineup.arrange(named.people))
+  Report { text: caption.write(parts), queries: named.queries.map(query => query.message()) }
 }

@@ -14,8 +14,23 @@ const max_step_at_end = 2
 // Two heads that may be neighbors in a row.
 data Link { left: Point, right: Point }
 
-// Returns the rows from back to front.
-pub fn find(heads: [Point]) -> List<Row> { back_to_front(grow(heads)) }
+// Returns the rows from back to front, leaving out anyone who's between rows. There's at least one
+// row unless there are no heads.
+pub fn find(heads: [Point]) -> List<Row> {
+  runs = grow(heads)
+  long_runs = runs.filter(run => run.size > 1)
+  if long_runs.is_empty() { return back_to_front(runs) }
+
+  ordered = back_to_front(long_runs.map(run => without_strays(run, long_runs)))
+  var found = List<Row>()
+  for index, run in ordered {
+    if not is_between(run, behind: ordered[..index], ahead: ordered[index + 1..]) {
+      found.push(run)
+    }
+  }
+
+  found
+}
 
 fn grow(heads: [Point]) -> List<Row> {
   links = possible_links(heads)
@@ -100,6 +115,55 @@ fn join(a: Row, b: Row) -> Row? {
   allowed = if seams.size == 1 { max_step_at_end } else { max_step }
   if seams.any(seam => seam.step() > allowed or is_stacked(seam.left, seam.right)) { return none }
   tagged.map(((head, _)) => head)
+}
+
+// Drops each head that's out of line with both its neighbors, and is as near to another row.
+fn without_strays(run: Row, runs: [Row]) -> Row {
+  var kept = Row()
+  for index, head in run {
+    is_inner = 0 < index < run.size - 1
+    step = if is_inner {
+      min(step_between(head, run[index - 1]), step_between(head, run[index + 1]))
+    } else {
+      0
+    }
+
+    is_stray =
+      step > 0 and runs.any(other => other[0] != run[0] and passes_within(other, head, step))
+    if not is_stray { kept.push(head) }
+  }
+
+  kept
+}
+
+// True if the row has a head on each side of this one, and both are within `step` lines of it.
+fn passes_within(row: Row, head: Point, step: Int) -> Bool {
+  left = row.get(row.partition_point(other => other.column <= head.column) - 1) else return false
+  right = row.get(row.partition_point(other => other.column < head.column)) else return false
+  step_between(head, left) <= step and step_between(head, right) <= step
+}
+
+// Children can happen to be level with each other. They aren't a row if they're each just below a
+// chin in a much longer one, or are scattered between two of those.
+fn is_between(run: Row, behind: [Row], ahead: [Row]) -> Bool {
+  long_behind = behind.filter(row => row.size >= 2 * run.size)
+  nearest = long_behind.last() else return false
+  run.all(head => nearest.any(adult => is_on_lap(head, adult)))
+    or (ahead.any(row => row.size >= 2 * run.size) and is_scattered(run, beside: nearest))
+}
+
+// True if every gap in the run is over one and a half times the row's average.
+fn is_scattered(run: Row, beside: Row) -> Bool {
+  span = beside[beside.size - 1].column - beside[0].column
+  for i in 1..run.size {
+    if 2 * (run[i].column - run[i - 1].column) * (beside.size - 1) <= 3 * span { return false }
+  }
+
+  true
+}
+
+fn is_on_lap(head: Point, adult: Point) -> Bool {
+  head.line == adult.line + 1 and is_stacked(head, adult)
 }
 
 // Rows are compared by how far they are from the longest one, since a short row at the low end of a

@@ -1,4 +1,5 @@
-// In a drawing, each head is the number of the row that it should be found in, from the back.
+// In a drawing, each head is the number of the row that it should be found in, from the back, or
+// x if it's between rows.
 fn expect_rows(drawing: [Str]) {
   var heads = List<Point>(), expected = List<Row>()
   for line, typed in drawing {
@@ -70,6 +71,28 @@ test "a short row at the low end of a slope is still behind" {
     "                            2",
   ])
 }
+
+test "someone halfway between two rows joins neither, and doesn't join them together" {
+  expect_rows(["1       1       1", "           x", "2       2       2"])
+  expect_rows(["1       1       1", "        x", "2       2       2"])
+  expect_rows(["1     1     1", "", "         x", "", "   2     2     2"])
+}
+
+test "someone alone behind or in front isn't a row" {
+  expect_rows(["       x", "", "1    1    1    1", "     x"])
+}
+
+test "a few children between two rows, or on laps, aren't a row" {
+  expect_rows(["1   1   1   1   1", "", "  x           x", "", "2   2   2   2   2"])
+  expect_rows(["1   1   1   1   1", "    x        x"])
+}
+
+test "a few people side by side are a row, wherever it is" {
+  expect_rows(["1   1   1   1   1   1", "", "      2   2   2", "", "3   3   3   3   3   3"])
+  expect_rows(["    1   1", "", "2   2   2   2   2", "", "    3   3"])
+}
+
+test "people who are all one behind another are a row each" { expect_rows(["1", "2", "", "3"]) }
 
 type Spacing = Int where 4 <= it <= 16
 type RowSize = Int where 3 <= it <= 9

@@ -1,0 +1,92 @@
+// Divides the lineup into rows and into those who are near one person, and says where each is.
+import unicode
+import ./geometry { squared_distance }
+import ./lineup { Figure }
+
+// `place` is as "back row" or "in front of Awa". It's none for a print's only row.
+pub data Section { place: Text?, figures: List<Figure> }
+
+// Someone in a row, by whom others can be found. `place` is as "back row, 2nd from left".
+data Landmark { figure: Figure, place: Text }
+
+pub fn divide(figures: [Figure]) -> List<Section> {
+  rows = figures.filter(figure => figure.row is not none).group_by(figure => figure.row).values()
+  var sections = List<Section>(), landmarks = List<Landmark>()
+  for index, row in rows {
+    title = row_title(index, rows.size)
+    sections.push(Section { place: title, figures: row })
+    prefix = if title is some(text) { "{text}, " } else { "" }
+    for rank, figure in row {
+      landmarks.push(Landmark { figure, place: "{prefix}{ordinal(rank + 1)} from left" })
+    }
+  }
+
+  name_counts = count_names(figures)
+  others = figures.filter(figure => figure.row is none)
+  for place, group in others.group_by(figure => place_near(figure, landmarks, name_counts)) {
+    sections.push(Section { place, figures: group })
+  }
+
+  sections
+}
+
+// A single row needs no title.
+fn row_title(index: Int, row_count: Int) -> Text? {
+  if row_count == 1 { return none }
+  if index == 0 { return "back row" }
+  if index == row_count - 1 { return "front row" }
+  if row_count == 3 { "middle row" } else { "{ordinal(index + 1)} row from the back" }
+}
+
+fn ordinal(number: Int) -> Text {
+  if 11 <= number % 100 <= 13 { return "{number}th" }
+  match number % 10 {
+    1 => "{number}st"
+    2 => "{number}nd"
+    3 => "{number}rd"
+    else => "{number}th"
+  }
+}
+
+fn count_names(figures: [Figure]) -> Map<Text, Int> {
+  var counts = Map<Text, Int>()
+  for figure in figures {
+    if figure.person.name() is some(name) { counts.increment(unicode.name_key(name)) }
+  }
+
+  counts
+}
+
+// Of two landmarks that are equally near, it takes the one behind, whose lap a child would be on.
+// Then it goes by the sketch's own columns, so that a mirrored print names the same person.
+fn place_near(figure: Figure, landmarks: [Landmark], name_counts: Map<Text, Int>) -> Text {
+  nearest = landmarks.min_by(landmark => {
+    sketched = landmark.figure.person.head.at
+    (squared_distance(figure.at, landmark.figure.at), sketched.line, sketched.column)
+  }) else panic("a lineup has someone in a row")
+
+  from = nearest.figure.at
+  "{bearing(figure.at.line - from.line, figure.at.column - from.column)} {nearest.describe(name_counts)}"
+}
+
+// It's always "to the left of Awa" and never "on Awa's left", which would be the other side.
+table bearing(down: Int, across: Int) -> Str {
+  0   | ..0    => "to the left of"
+  0   | _      => "to the right of"
+  1.. | -1..=1 => "in front of"
+  1.. | ..0    => "in front and to the left of"
+  1.. | _      => "in front and to the right of"
+  _   | -1..=1 => "behind"
+  _   | ..0    => "behind and to the left of"
+  _   | _      => "behind and to the right of"
+}
+
+// A name is enough only if nobody else in the print has it.
+fn Landmark.describe(self, name_counts: Map<Text, Int>) -> Text {
+  name = @figure.person.name() else return "the unidentified person ({@place})"
+  shown = @figure.shown_name()
+  if name_counts.get(unicode.name_key(name)) == 1 { shown } else { "{shown} ({@place})" }
+}
+
+expect [1, 2, 3, 4, 11, 13, 21, 112].map(number => ordinal(number)).join(" ")
+  == "1st 2nd 3rd 4th 11th 13th 21st 112th"
