@@ -1,4 +1,4 @@
-// The command: reads a sketch, prints its caption, and lists any queries on standard error.
+// The command: reads a sketch, prints its caption and key, and lists any queries on standard error.
 import cli
 import io
 import system
@@ -8,7 +8,7 @@ const exit_queried = 1
 const exit_bad_input = 2
 const exit_output_lost = 3
 
-// Writes a caption for a group portrait, from a typed sketch of it.
+// Writes a caption and a numbered key for a group portrait, from a typed sketch of it.
 //
 // In the sketch, @ is a head and * is a child who's held. Type each name beside its head, or join
 // the two with a line of - | / \ and +. With no SKETCH, it's read from standard input.

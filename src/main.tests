@@ -7,7 +7,10 @@ fn with_tool(scene: fn()) {
 
 test "the sketch comes from a file or from standard input" with scenarios {
   with_tool(() => {
-    expected = CommandResult { stdout: "Left to right: Sy, Ba.\n" }
+    expected = CommandResult {
+      stdout: "Left to right: Sy, Ba.\n\nKey\n\n  1     2\n\n1  Sy\n2  Ba\n",
+    }
+
     expect run_command("pair") == expected
     expect run_command("", input: "@ Sy  @ Ba") == expected
     expect run_command("-", input: "@ Sy  @ Ba") == expected
@@ -18,7 +21,7 @@ test "a query leaves a placeholder, and exits with 1" with scenarios {
   with_tool(() => {
     expect run_command("", input: "@ Sy @ Ba") == CommandResult {
       exit_code: 1,
-      stdout: "Left to right: [unidentified], Ba.\n",
+      stdout: "Left to right: [unidentified], Ba.\n\nKey\n\n  1    2\n\n1  [unidentified]\n2  Ba\n",
       stderr: "query: \"Sy\" (line 1, column 3) is equally close to the heads at line 1, column 1 "
         + "and at line 1, column 6. Which is it?\n",
     }

@@ -19,7 +19,7 @@ expect_text() {
 }
 
 echo '@ Sy  @ Ba' > in
-echo 'Left to right: Sy, Ba.' > expected
+printf 'Left to right: Sy, Ba.\n\nKey\n\n  1     2\n\n1  Sy\n2  Ba\n' > expected
 expect_exit 0 "$PROGRAM" in
 diff expected out
 
