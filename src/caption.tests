@@ -2,10 +2,11 @@ import ./lineup
 import ./naming
 import ./sections
 import ./sketch
+import ./view { View }
 
 fn caption(drawing: [Str]) -> List<Text> {
   people = naming.attach(sketch.read(drawing.join("\n"))).people
-  write(sections.divide(lineup.arrange(people))).lines().map(line => "{line}")
+  write(sections.divide(lineup.arrange(people, View {}))).lines().map(line => "{line}")
 }
 
 test "one person, and one row" {

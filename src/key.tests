@@ -2,10 +2,11 @@ import ./lineup
 import ./naming
 import ./sections
 import ./sketch
+import ./view { View }
 
 fn key(drawing: [Str]) -> Text {
   people = naming.attach(sketch.read(drawing.join("\n"))).people
-  write(sections.divide(lineup.arrange(people)))
+  write(sections.divide(lineup.arrange(people, View {})))
 }
 
 test "the key has a plan of the heads, and a line for each" {

@@ -1,26 +1,35 @@
-// Puts people in the order in which the caption and the key list them.
+// Puts the people in a print in the order in which the caption and the key list them.
 import ./geometry { Point }
 import ./naming { Person }
 import ./rows
+import ./sketch { Head }
+import ./view { View }
 
 const placeholder = "[unidentified]"
 
-// `row` is lower toward the back, and is none for someone between rows.
+// Someone in the print, where they're `at`. `row` is lower toward the back, and is none for someone
+// between rows.
 pub data Figure { person: Person, at: Point, row: Int? }
 
 // Lists the rows from back to front, and then those between rows, each from left to right.
-pub fn arrange(people: [Person]) -> List<Figure> {
-  row_of = number_rows(find_rows(people))
-  figures =
-    people.map(person => Figure { person, at: person.head.at, row: row_of.get(person.head.at) })
+pub fn arrange(people: [Person], view: View) -> List<Figure> {
+  row_of = number_rows(find_rows(people.map(person => person.head), view))
+  shown = people.filter(person => view.shows(person.head.at))
+  figures = shown.map(person => Figure {
+    person,
+    at: view.project(person.head.at),
+    row: row_of.get(person.head.at),
+  })
+
   figures.sorted_by(figure => (figure.row else Int.max_value(), figure.at.column, figure.at.line))
 }
 
-// A held child is in no row, unless there's nobody else to describe them by.
-fn find_rows(people: [Person]) -> List<rows.Row> {
-  heads = people.map(person => person.head)
+// Rows come from the whole sketch, so that a crop doesn't regroup people, and a held child is in
+// none. But if the print shows nobody from a row, those that it does show have to make the rows.
+fn find_rows(heads: [Head], view: View) -> List<rows.Row> {
   found = rows.find(heads.filter(head => not head.is_held).map(head => head.at))
-  if found.is_empty() { rows.find(heads.map(head => head.at)) } else { found }
+  if found.any(row => row.any(at => view.shows(at))) { return found }
+  rows.find(heads.map(head => head.at).filter(at => view.shows(at)))
 }
 
 fn number_rows(found: [rows.Row]) -> Map<Point, Int> {

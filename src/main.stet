@@ -3,6 +3,8 @@ import cli
 import io
 import system
 import ./report
+import ./sketch
+import ./view { Span, View }
 
 const exit_queried = 1
 const exit_bad_input = 2
@@ -12,18 +14,37 @@ const exit_output_lost = 3
 //
 // In the sketch, @ is a head and * is a child who's held. Type each name beside its head, or join
 // the two with a line of - | / \ and +. With no SKETCH, it's read from standard input.
-data Options { sketch: cli.FileOrDash? }
+data Options {
+  file: cli.FileOrDash?,
+  columns: Span?,  // crop to these columns of the sketch, as in 5-40, 5- or -40
+  lines: Span?,    // crop to these lines of the sketch
+  mirror: Bool,    // the print is flipped left to right
+}
 
-Options is cli.Cli { sketch as "SKETCH" }
+Options is cli.Cli {
+  file as "SKETCH", columns as "--columns RANGE", lines as "--lines RANGE"
+}
 
 fn main() -> u8 {
   options = cli.read<Options>("caption") catch e { return cli.report(e) }
-  bytes = io.reader_or_stdin(options.sketch?.path()).read_all() catch e {
+  bytes = io.reader_or_stdin(options.file?.path()).read_all() catch e {
     return stop(exit_bad_input, "{e}")
   }
 
   typed = bytes.utf8() else return stop(exit_bad_input, "the sketch isn't UTF-8 text")
-  made = report.make(typed) catch mistake { return stop(exit_bad_input, mistake.message()) }
+  view = View {
+    columns: options.columns else Span {},
+    lines: options.lines else Span {},
+    is_mirrored: options.mirror,
+  }
+
+  made = report.make(typed, view) catch e {
+    return match e {
+      sketch.Mistake(mistake) => stop(exit_bad_input, mistake.message())
+      report.EmptyPrint(_) => stop(exit_bad_input, "the crop leaves nobody in the print")
+    }
+  }
+
   for query in made.queries { io.print_error("query: {query}") }
   io.with_stdout(add => add(made.text)) catch e {
     return stop(exit_output_lost, "the output is incomplete: {e}")

@@ -41,6 +41,16 @@ test "a sketch that can't be read prints no caption, and exits with 2" with scen
   })
 }
 
+test "options crop and mirror the print" with scenarios {
+  with_tool(() => {
+    expect run_command("pair --mirror").stdout.starts_with("Left to right: Ba, Sy.\n")
+    expect run_command("pair --columns -6").stdout.starts_with("Pictured: Sy.\n")
+    expect run_command("pair --columns 7- --lines 1-1").stdout.starts_with("Pictured: Ba.\n")
+    expect run_command("pair --lines 2-") == refused("the crop leaves nobody in the print")
+    expect run_command("pair --columns 9-3").exit_code == 2
+  })
+}
+
 test "a reader that goes away ends the tool with 141" with scenarios {
   with_tool(() => {
     process = start_command("pair")
