@@ -13,6 +13,25 @@ pub data Figure { person: Person, at: Point, row: Int? }
 
 // Lists the rows from back to front, and then those between rows, each from left to right.
 pub fn arrange(people: [Person], view: View) -> List<Figure> {
+  // Everyone inside the crop is listed once, with their own name or lack of one, and nobody else.
+  claim every someone: Person {
+    result.count(figure => figure.person == someone)
+      == if is_inside(someone.head.at, view) {
+        people.count(person => person == someone)
+      } else {
+        0
+      }
+  }
+
+  // A row runs from the viewer's left, which is the sketch's right in a mirrored print.
+  claim every j in 0..result.size {
+    every i in 0..j {
+      if result[i].row == result[j].row {
+        is_not_right_of(result[i].person.head.at, result[j].person.head.at, view)
+      }
+    }
+  }
+
   row_of = number_rows(find_rows(people.map(person => person.head), view))
   shown = people.filter(person => view.shows(person.head.at))
   figures = shown.map(person => Figure {
@@ -22,6 +41,17 @@ pub fn arrange(people: [Person], view: View) -> List<Figure> {
   })
 
   figures.sorted_by(figure => (figure.row else Int.max_value(), figure.at.column, figure.at.line))
+}
+
+spec fn is_inside(at: Point, view: View) -> Bool {
+  at.column >= view.columns.first
+    and at.line >= view.lines.first
+    and not (view.columns.last is some(right) and at.column > right)
+    and not (view.lines.last is some(bottom) and at.line > bottom)
+}
+
+spec fn is_not_right_of(a: Point, b: Point, view: View) -> Bool {
+  if view.is_mirrored { a.column >= b.column } else { a.column <= b.column }
 }
 
 // Rows come from the whole sketch, so that a crop doesn't regroup people, and a held child is in

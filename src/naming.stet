@@ -31,11 +31,77 @@ pub fn Person.name(self) -> Str? {
 // Each name is judged by itself. Settling a tie by which head is still free would be a guess, since
 // some heads have no name.
 pub fn attach(sketch: Sketch) -> Naming {
-  lines = leaders.trace(sketch)
-  readings =
-    sketch.labels.map(label => Reading { label, verdict: judge(label, sketch.heads, lines) })
-  people = sketch.heads.map(head => Person { head, label: sole_label(head.at, readings) })
-  Naming { people, queries: queries(sketch.heads, readings, lines) }
+  assign(sketch.heads, sketch.labels, leaders.trace(sketch))
+}
+
+fn assign(heads: [Head], labels: [Label], lines: [Leader]) -> Naming {
+  // Each head is one person, named or not.
+  claim result.people.map(person => person.head) == heads
+
+  // A name only goes to a head that nothing else could be meant for.
+  claim every person in result.people {
+    if person.label is some(label) {
+      labels.has(label) and singles_out(label, person.head.at, heads, lines)
+    }
+  }
+
+  // A name that's equally close to two heads is given to nobody, and is queried.
+  claim every label in labels {
+    if not is_on_leader(label, lines) and is_tied(label, heads) {
+      result.people.all(person => person.label != label)
+        and result.queries.any(query => is_about(query, label))
+    }
+  }
+
+  readings = labels.map(label => Reading { label, verdict: judge(label, heads, lines) })
+  people = heads.map(head => Person { head, label: sole_label(head.at, readings) })
+  Naming { people, queries: queries(heads, readings, lines) }
+}
+
+spec fn is_on_leader(label: Label, lines: [Leader]) -> Bool {
+  any line in lines { line.labels.has(label) }
+}
+
+spec fn singles_out(label: Label, head: Point, heads: [Head], lines: [Leader]) -> Bool {
+  if is_on_leader(label, lines) {
+    every line in lines {
+      if line.labels.has(label) { line.labels.size == 1 and line.heads == [head] }
+    }
+  } else {
+    every other in heads {
+      other.at == head or apart(label, head) < apart(label, other.at)
+    }
+  }
+}
+
+spec fn is_tied(label: Label, heads: [Head]) -> Bool {
+  any a in heads {
+    any b in heads {
+      a.at != b.at and is_nearest(label, a.at, heads) and is_nearest(label, b.at, heads)
+    }
+  }
+}
+
+spec fn is_nearest(label: Label, head: Point, heads: [Head]) -> Bool {
+  every other in heads { apart(label, head) <= apart(label, other.at) }
+}
+
+// The squared distance from a name's nearest letter, where a line is two columns tall.
+spec fn apart(label: Label, head: Point) -> Int {
+  before = label.at.column - head.column
+  after = head.column - (label.at.column + label.width - 1)
+  across = if before > 0 { before } else if after > 0 { after } else { 0 }
+  down = head.line - label.at.line
+  across * across + 4 * down * down
+}
+
+spec fn is_about(query: Query, label: Label) -> Bool {
+  match query {
+    :torn(asked, _) | :forked(asked, _) | :adrift(asked) | :dead_end(asked) | :tangled(asked) =>
+      asked == label
+    :crowded(_, rivals) => rivals.has(label)
+    :unlabeled(_) => false
+  }
 }
 
 // A name that's on a leader line never falls back to the head beside it.
@@ -51,6 +117,18 @@ fn judge(label: Label, heads: [Head], lines: [Leader]) -> Verdict {
 }
 
 fn by_nearness(label: Label, heads: [Head]) -> Verdict {
+  claim if result is :belongs(head) {
+    every other in heads {
+      other.at == head or apart(label, head) < apart(label, other.at)
+    }
+  }
+
+  claim if result is :belongs(head) {
+    any own in heads { own.at == head }
+  }
+
+  claim if result is :doubtful(query) { is_about(query, label) }
+
   in_reach = heads.filter(head => gap(label, head.at) <= squared_reach)
   first = in_reach.min_by(head => gap(label, head.at)) else return :doubtful(:adrift(label))
   nearest = in_reach.filter(head => gap(label, head.at) == gap(label, first.at))
@@ -60,6 +138,8 @@ fn by_nearness(label: Label, heads: [Head]) -> Verdict {
 
 // Measures from the nearest of the name's letters, so that a long name is no farther than a short.
 fn gap(label: Label, to: Point) -> Int {
+  claim result == apart(label, to)
+
   column = max(label.at.column, min(to.column, label.at.column + label.width - 1))
   squared_distance(Point { line: label.at.line, column }, to)
 }
@@ -72,23 +152,16 @@ fn sole_label(head: Point, readings: [Reading]) -> Label? {
 }
 
 fn queries(heads: [Head], readings: [Reading], lines: [Leader]) -> List<Query> {
-  var found = List<Query>()
-  for reading in readings {
-    if reading.verdict is :doubtful(query) { found.push(query) }
-  }
+  doubts =
+    readings.filter_map(reading => if reading.verdict is :doubtful(query) { query } else { none })
+  crowds = heads.filter_map(head => crowding(head.at, readings))
+  unlabeled = lines.filter(line => line.labels.is_empty()).map(line => Query.unlabeled(line.start))
+  doubts + crowds + unlabeled
+}
 
-  for head in heads {
-    rivals = readings.filter(reading => reading.is_for(head.at))
-    if rivals.size > 1 {
-      found.push(:crowded(head.at, rivals.map(reading => reading.label)))
-    }
-  }
-
-  for line in lines {
-    if line.labels.is_empty() { found.push(:unlabeled(line.start)) }
-  }
-
-  found
+fn crowding(head: Point, readings: [Reading]) -> Query? {
+  rivals = readings.filter(reading => reading.is_for(head))
+  if rivals.size > 1 { :crowded(head, rivals.map(reading => reading.label)) } else { none }
 }
 
 pub fn Query.message(self) -> Text {

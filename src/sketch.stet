@@ -6,7 +6,9 @@ import ./geometry { Point }
 pub data Head { at: Point, is_held: Bool = false }
 
 // A name as it's typed. It covers `width` columns from `at`.
-pub data Label { text: Text, at: Point, width: Int }
+pub data Label { text: Text, at: Point, width: Width }
+
+type Width = Int where it >= 1
 
 pub type Shape = level | upright | rising | falling | corner
 
@@ -80,7 +82,7 @@ fn read_label(chars: [Char], at: Point, width: Int) -> Label {
     text.push_char(if is_blank(c) { ' ' } else { c })
   }
 
-  label = Label { text, at, width }
+  label = Label { text, at, width: Width.of(width) else fail Mistake.not_a_name(at, text) }
   if not label.is_unknown() and not chars.any(c => unicode.is_letter(c) or unicode.is_digit(c)) {
     fail Mistake.not_a_name(at, label.text)
   }
