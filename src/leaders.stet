@@ -1,7 +1,7 @@
 // Follows the leader lines in a sketch, to find what each one joins.
 import graph
 import ./geometry { Point, squared_distance }
-import ./sketch { Label, Sketch, Stroke }
+import ./sketch { Head, Label, Sketch, Stroke }
 
 // A line may stop short of its target by two columns, or by a line and a column.
 const squared_reach = 5
@@ -10,11 +10,13 @@ const squared_reach = 5
 pub data Leader { start: Point, labels: List<Label> = [], heads: List<Point> = [] }
 
 // What's typed in one place. The numbers are positions in the sketch's lists.
-type Mark = head(Point) | label(Size) | stroke(Size)
+type Mark = head(Size) | label(Size) | stroke(Size)
 
 type Grid { marks: Map<Point, Mark>, strokes: List<Stroke> }
 
 pub fn trace(sketch: Sketch) -> List<Leader> {
+  claim every leader in result { leads_among(leader, sketch.heads) }
+
   grid = Grid.of(sketch)
   contacts = sketch.strokes.map(stroke => grid.contacts(stroke))
 
@@ -31,7 +33,7 @@ pub fn trace(sketch: Sketch) -> List<Leader> {
       leaders.get_or_insert(lines.find(index), Leader { start: sketch.strokes[index].at })
     for mark in marks {
       match mark {
-        :head(at) => leader.heads.push_unique(at)
+        :head(number) => leader.heads.push_unique(sketch.heads[number].at)
         :label(number) => leader.labels.push_unique(sketch.labels[number])
         :stroke(_) => {}
       }
@@ -41,9 +43,15 @@ pub fn trace(sketch: Sketch) -> List<Leader> {
   leaders.values()
 }
 
+pub spec fn leads_among(leader: Leader, heads: [Head]) -> Bool {
+  every at in leader.heads {
+    any head in heads { head.at == at }
+  }
+}
+
 fn Grid.of(sketch: Sketch) -> Grid {
   var marks = Map<Point, Mark>()
-  for head in sketch.heads { marks[head.at] = :head(head.at) }
+  for index, head in sketch.heads { marks[head.at] = :head(index) }
   for index, stroke in sketch.strokes { marks[stroke.at] = :stroke(index) }
   for index, label in sketch.labels {
     for offset in 0..label.width { marks[label.at.moved(0, offset)] = :label(index) }

@@ -35,6 +35,8 @@ pub fn attach(sketch: Sketch) -> Naming {
 }
 
 fn assign(heads: [Head], labels: [Label], lines: [Leader]) -> Naming {
+  proved require every line in lines { leaders.leads_among(line, heads) }
+
   // Each head is one person, named or not.
   claim result.people.map(person => person.head) == heads
 
@@ -51,6 +53,12 @@ fn assign(heads: [Head], labels: [Label], lines: [Leader]) -> Naming {
       result.people.all(person => person.label != label)
         and result.queries.any(query => is_about(query, label))
     }
+  }
+
+  // Every name is given to someone, or else is queried.
+  claim every label in labels {
+    result.people.any(person => person.label == label)
+      or result.queries.any(query => is_about(query, label))
   }
 
   readings = labels.map(label => Reading { label, verdict: judge(label, heads, lines) })
@@ -160,6 +168,13 @@ fn queries(heads: [Head], readings: [Reading], lines: [Leader]) -> List<Query> {
 }
 
 fn crowding(head: Point, readings: [Reading]) -> Query? {
+  claim every reading in readings {
+    if reading.is_for(head) {
+      sole_label(head, readings) == reading.label
+        or (result is some(query) and is_about(query, reading.label))
+    }
+  }
+
   rivals = readings.filter(reading => reading.is_for(head))
   if rivals.size > 1 { :crowded(head, rivals.map(reading => reading.label)) } else { none }
 }

@@ -10,24 +10,60 @@ pub data Section { place: Text?, figures: List<Figure> }
 data Landmark { figure: Figure, place: Text }
 
 pub fn divide(figures: [Figure]) -> List<Section> {
-  rows = figures.filter(figure => figure.row is not none).group_by(figure => figure.row).values()
-  var sections = List<Section>(), landmarks = List<Landmark>()
+  // Nobody is dropped or repeated on the way to the caption and the key.
+  claim every someone: Figure {
+    times_listed(someone, result) == figures.count(figure => figure == someone)
+  }
+
+  rows = row_sections(figures.filter(figure => figure.row is not none))
+  rows + near_sections(
+    figures.filter(figure => figure.row is none),
+    landmarks_in(rows),
+    count_names(figures),
+  )
+}
+
+spec fn times_listed(someone: Figure, sections: [Section]) -> Int {
+  sections.sum(section => section.figures.count(figure => figure == someone))
+}
+
+fn row_sections(figures: [Figure]) -> List<Section> {
+  claim every someone: Figure {
+    times_listed(someone, result) == figures.count(figure => figure == someone)
+  }
+
+  rows = figures.group_by(figure => figure.row).values()
+  var sections = List<Section>()
   for index, row in rows {
-    title = row_title(index, rows.size)
-    sections.push(Section { place: title, figures: row })
-    prefix = if title is some(text) { "{text}, " } else { "" }
-    for rank, figure in row {
+    sections.push(Section { place: row_title(index, rows.size), figures: row })
+  }
+
+  sections
+}
+
+fn near_sections(
+  figures: [Figure],
+  landmarks: [Landmark],
+  name_counts: Map<Text, Int>,
+) -> List<Section> {
+  claim every someone: Figure {
+    times_listed(someone, result) == figures.count(figure => figure == someone)
+  }
+
+  groups = figures.group_by(figure => place_near(figure, landmarks, name_counts))
+  groups.map((place, group) => Section { place, figures: group })
+}
+
+fn landmarks_in(rows: [Section]) -> List<Landmark> {
+  var landmarks = List<Landmark>()
+  for row in rows {
+    prefix = if row.place is some(title) { "{title}, " } else { "" }
+    for rank, figure in row.figures {
       landmarks.push(Landmark { figure, place: "{prefix}{ordinal(rank + 1)} from left" })
     }
   }
 
-  name_counts = count_names(figures)
-  others = figures.filter(figure => figure.row is none)
-  for place, group in others.group_by(figure => place_near(figure, landmarks, name_counts)) {
-    sections.push(Section { place, figures: group })
-  }
-
-  sections
+  landmarks
 }
 
 // A single row needs no title.
