@@ -49,3 +49,136 @@ test "cropping away one of two heads doesn't settle a tie" {
   expect caption_of("@ Awa @", columns(1, 5)) == "Pictured: [unidentified]."
   expect make("@ Awa @", columns(1, 5)).queries.size == 1
 }
+
+// The tests below compare what's printed with a plain model, which calls none of the code.
+
+type Cell = head | child | name | level | upright | falling | corner
+type Coordinate = Int where 1 <= it <= 7
+data Typed { line: Coordinate, slot: Coordinate, cell: Cell }
+
+// Cells are three columns apart, so that names stay separate and ties are common.
+fn Typed.column(self) -> Int { 3 * @slot }
+
+fn Typed.is_head(self) -> Bool { @cell is :head | :child }
+
+fn Typed.letter(self) -> Char {
+  match @cell {
+    :head => '@'
+    :child => '*'
+    // Each place has its own one-letter name, which no other word of the output contains.
+    :name => Char.of(u32(0x410 + 7 * @line + @slot)) else panic("that's a Cyrillic letter")
+    :level => '-'
+    :upright => '|'
+    :falling => '\\'
+    :corner => '+'
+  }
+}
+
+// Leaves one cell in each place, and makes sure of a head in the middle.
+fn scatter(wanted: [Typed]) -> List<Typed> {
+  cells = [Typed { line: 4, slot: 4, cell: :head }] + wanted
+  cells.group_by(cell => (cell.line, cell.slot)).map((_, same_place) => same_place[0])
+}
+
+fn type_out(cells: [Typed]) -> Text {
+  var text = ""
+  for line in 1..=7 {
+    for column in 1..=21 {
+      here = cells.first_where(cell => cell.line == line and cell.column() == column)
+      text.push_char(if here is some(cell) { cell.letter() } else { ' ' })
+    }
+
+    text.push('\n')
+  }
+
+  text
+}
+
+fn model_distance(a: Typed, b: Typed) -> Int {
+  (a.column() - b.column()).pow(2) + (2 * (a.line - b.line)).pow(2)
+}
+
+fn model_name(head: Typed, cells: [Typed]) -> Text {
+  rivals = cells.filter(cell => cell.is_head() and cell != head)
+  names = cells.filter(name => {
+    distance = model_distance(name, head)
+    name.cell is :name
+      and distance <= 25
+      and rivals.all(rival => model_distance(name, rival) > distance)
+  })
+
+  if names.size == 1 { "{names[0].letter()}" } else { "[unidentified]" }
+}
+
+fn names_in_caption(printed: Str) -> List<Text> {
+  printed.cut_text("\n\n").0.lines().flat_map(sentence => {
+    list = sentence.cut_text(": ").1 else panic("each sentence has a list")
+    list.trim_suffix(".").split_text(", ").map(name => "{name}")
+  })
+}
+
+// Returns the names in the key's list, each with its number.
+fn entries_in_key(printed: Str) -> List<(Text, Text)> {
+  lines = printed.lines()
+  blank = lines.find_last_where(line => line.is_empty()) else panic("a blank line comes first")
+  lines[blank + 1..].map(line => {
+    words = line.words().list()
+    ("{words[0]}", "{words[1]}")
+  })
+}
+
+// Returns the numbers in the key's plan, in reading order.
+fn numbers_in_plan(printed: Str) -> List<Text> {
+  lines = printed.lines()
+  start = lines.find("Key") else panic("the key has a title")
+  end = lines.find_last_where(line => line.is_empty()) else panic("a blank line ends the plan")
+  lines[start + 1..end].flat_map(line => line.words().map(word => "{word}"))
+}
+
+test "the plan, the key and the caption name each head in the print as the model does" (
+  wanted: List<Typed>,
+  crop: [Coordinate; 4],
+  is_mirrored: Bool,
+) {
+  cells = scatter(wanted.filter(cell => cell.is_head() or cell.cell is :name))
+  (left, right) = (3 * min(crop[0], 4), 3 * max(crop[1], 4))
+  (top, bottom) = (min(crop[2], 4), max(crop[3], 4))
+  view = View {
+    columns: Span { first: left, last: right },
+    lines: Span { first: top, last: bottom },
+    is_mirrored,
+  }
+
+  printed = make(type_out(cells), view).text
+
+  shown = cells.filter(
+    cell => cell.is_head() and left <= cell.column() <= right and top <= cell.line <= bottom
+  )
+  as_seen = shown.sorted_by(head => (head.line, if is_mirrored { -head.slot } else { head.slot }))
+  entries = entries_in_key(printed)
+  by_number = Map.of_pairs(entries)
+  expect entries.size == shown.size and by_number.size == shown.size
+  expect numbers_in_plan(printed).filter_map(number => by_number.get(number))
+    == as_seen.map(head => model_name(head, cells))
+  expect names_in_caption(printed) == entries.map(((_, name)) => name)
+}
+
+test "in any tangle of leaders, each head is listed, and each name is printed once or queried" (
+  wanted: List<Typed>,
+) {
+  cells = scatter(wanted)
+  made = make(type_out(cells), View {})
+  names = names_in_caption(made.text)
+  expect names.size == cells.count(cell => cell.is_head())
+  for cell in cells.filter(cell => cell.cell is :name) {
+    name = "{cell.letter()}"
+    is_queried = made.queries.any(query => query.contains(name))
+    expect names.count(listed => listed == name) == if is_queried { 0 } else { 1 }
+  }
+}
+
+test "a damaged sketch is captioned or refused, and never crashes" (position: u16, new_char: Char) {
+  var chars = "{family}\n      |\n Ba --+ /\n       @".char_list()
+  chars[Int(position) % chars.size] = new_char
+  _ = make(chars.map(c => "{c}").join(""), View {}) catch _ { return }
+}
