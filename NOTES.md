@@ -16,3 +16,26 @@
 4. A name that's equally close to two heads is queried, and is given to neither.
 5. No name is lost in silence: each one is either given to a head or queried.
 6. Cropping or mirroring a print never changes who has which name.
+
+## Other rules
+- A name may have letters, digits, single spaces or hyphens, quotes, brackets and `. , ? &`. Any
+  other character that isn't a mark of the sketch is refused, with its line and column.
+- Columns are counted by width on screen, in the order typed, even for right-to-left scripts.
+- A leader may stop short by two columns, or by a line and a column. It leads to whatever is nearest
+  to its tip, and is queried if there's a tie.
+- A name on a leader never falls back to the head beside it. A leader with no name is queried.
+- A tie isn't settled by the other head having a name, or by its being cropped away.
+- A head with two names gets neither, and they're queried. `?` counts as a name here.
+- Queries cover the whole sketch, whatever the crop.
+- A row steps by one line between neighbors, or by two along a steep curve. Heads at 45 degrees or
+  steeper are never neighbors.
+- These are between rows: a lone head, a head halfway between two rows, a few who are scattered
+  between two much longer rows, and a few who are each on the line just below a sitter's head.
+- Someone between rows is described by the nearest person in a row of the print, and by that
+  person's place too if their name is missing or shared.
+- Rows are found before the crop, and titled after it. If the print shows nobody from a row, those
+  that it does show are grouped afresh, held children included.
+- The key numbers the rows from the back, and then those between rows, as the caption lists them.
+- A sentence separates its names by semicolons if one of them has a comma.
+- In the caption, a name in a right-to-left script is followed by an invisible left-to-right mark,
+  so that it stays on its side.
