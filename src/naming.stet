@@ -61,7 +61,28 @@ fn assign(heads: [Head], labels: [Label], lines: [Leader]) -> Naming {
       or result.queries.any(query => is_about(query, label))
   }
 
+  // A clear name is given to its head, and isn't queried.
+  claim every label in labels {
+    every person in result.people {
+      if is_clear(label, person.head.at, heads, labels, lines) {
+        person.label == label and not result.queries.any(query => is_about(query, label))
+      }
+    }
+  }
+
+  // Nothing at all is queried if every name is clear and every leader has a name.
+  claim if is_all_clear(heads, labels, lines) { result.queries.size == 0 }
+
   readings = labels.map(label => Reading { label, verdict: judge(label, heads, lines) })
+  prove every reading in readings {
+    labels.has(reading.label) and reading.verdict == judge(reading.label, heads, lines)
+  }
+
+  prove every head: Point {
+    readings.count(reading => reading.is_for(head))
+      == labels.count(other => points_to(other, head, heads, lines))
+  }
+
   people = heads.map(head => Person { head, label: sole_label(head.at, readings) })
   Naming { people, queries: queries(heads, readings, lines) }
 }
@@ -80,6 +101,39 @@ spec fn singles_out(label: Label, head: Point, heads: [Head], lines: [Leader]) -
       other.at == head or apart(label, head) < apart(label, other.at)
     }
   }
+}
+
+spec fn is_all_clear(heads: [Head], labels: [Label], lines: [Leader]) -> Bool {
+  lines.all(line => line.labels.size > 0) and every label in labels {
+    any head in heads { is_clear(label, head.at, heads, labels, lines) }
+  }
+}
+
+// The name points to the head, and no other name does.
+spec fn is_clear(
+  label: Label,
+  head: Point,
+  heads: [Head],
+  labels: [Label],
+  lines: [Leader],
+) -> Bool {
+  points_to(label, head, heads, lines)
+    and labels.count(other => points_to(other, head, heads, lines)) == 1
+}
+
+spec fn points_to(label: Label, head: Point, heads: [Head], lines: [Leader]) -> Bool {
+  if is_on_leader(label, lines) {
+    lines.count(line => line.labels.has(label)) == 1 and singles_out(label, head, heads, lines)
+  } else {
+    is_beside(label, head, heads)
+  }
+}
+
+// The head is within five columns of the name, and it's the only one that's so near.
+spec fn is_beside(label: Label, head: Point, heads: [Head]) -> Bool {
+  apart(label, head) <= 5 * 5
+    and (any own in heads { own.at == head })
+    and heads.count(other => apart(label, other.at) <= apart(label, head)) == 1
 }
 
 spec fn is_tied(label: Label, heads: [Head]) -> Bool {
@@ -114,6 +168,14 @@ spec fn is_about(query: Query, label: Label) -> Bool {
 
 // A name that's on a leader line never falls back to the head beside it.
 fn judge(label: Label, heads: [Head], lines: [Leader]) -> Verdict {
+  claim every head: Point {
+    (result == :belongs(head)) == points_to(label, head, heads, lines)
+  }
+
+  claim if result is :doubtful(query) {
+    every other: Label { is_about(query, other) == (other == label) }
+  }
+
   own_lines = lines.filter(line => line.labels.has(label))
   if own_lines.is_empty() { return by_nearness(label, heads) }
   if own_lines.size > 1 or own_lines[0].labels.size > 1 { return :doubtful(:tangled(label)) }
@@ -135,13 +197,32 @@ fn by_nearness(label: Label, heads: [Head]) -> Verdict {
     any own in heads { own.at == head }
   }
 
-  claim if result is :doubtful(query) { is_about(query, label) }
+  claim if result is :belongs(head) { is_beside(label, head, heads) }
+  claim every head: Point {
+    if is_beside(label, head, heads) { result == :belongs(head) }
+  }
+
+  claim if result is :doubtful(query) {
+    every other: Label { is_about(query, other) == (other == label) }
+  }
 
   in_reach = heads.filter(head => gap(label, head.at) <= squared_reach)
   first = in_reach.min_by(head => gap(label, head.at)) else return :doubtful(:adrift(label))
   nearest = in_reach.filter(head => gap(label, head.at) == gap(label, first.at))
+  prove every other in heads { apart(label, first.at) <= apart(label, other.at) }
+  prove in_reach == heads.filter(head => apart(label, head.at) <= squared_reach)
+  prove nearest.size == in_reach.count(head => apart(label, head.at) == apart(label, first.at))
+  proof nearest_are_in_reach(label, heads, apart(label, first.at))
   if nearest.size > 1 { return :doubtful(:torn(label, nearest.map(head => head.at))) }
   :belongs(first.at)
+}
+
+proof fn nearest_are_in_reach(label: Label, heads: [Head], least: Int) {
+  require least <= squared_reach, every head in heads { least <= apart(label, head.at) }
+  claim heads
+      .filter(head => apart(label, head.at) <= squared_reach)
+      .count(head => apart(label, head.at) == least)
+    == heads.count(head => apart(label, head.at) <= least)
 }
 
 // Measures from the nearest of the name's letters, so that a long name is no farther than a short.
@@ -160,6 +241,16 @@ fn sole_label(head: Point, readings: [Reading]) -> Label? {
 }
 
 fn queries(heads: [Head], readings: [Reading], lines: [Leader]) -> List<Query> {
+  claim every reading in readings {
+    if reading.verdict is :doubtful(query) { result.has(query) }
+  }
+
+  claim every head in heads {
+    if crowding(head.at, readings) is some(query) { result.has(query) }
+  }
+
+  claim every query in result { has_cause(query, readings, lines) }
+
   doubts =
     readings.filter_map(reading => if reading.verdict is :doubtful(query) { query } else { none })
   crowds = heads.filter_map(head => crowding(head.at, readings))
@@ -167,7 +258,23 @@ fn queries(heads: [Head], readings: [Reading], lines: [Leader]) -> List<Query> {
   doubts + crowds + unlabeled
 }
 
+spec fn has_cause(query: Query, readings: [Reading], lines: [Leader]) -> Bool {
+  (any reading in readings { reading.verdict == :doubtful(query) })
+    or is_real_crowd(query, readings)
+    or (query is :unlabeled(_) and any line in lines { line.labels.size == 0 })
+}
+
+spec fn is_real_crowd(query: Query, readings: [Reading]) -> Bool {
+  :crowded(head, rivals) = query else return false
+  readings.count(reading => reading.is_for(head)) > 1
+    and rivals.size > 0
+    and every rival in rivals {
+      any reading in readings { reading.label == rival and reading.is_for(head) }
+    }
+}
+
 fn crowding(head: Point, readings: [Reading]) -> Query? {
+  claim if result is some(query) { is_real_crowd(query, readings) }
   claim every reading in readings {
     if reading.is_for(head) {
       sole_label(head, readings) == reading.label

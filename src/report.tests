@@ -163,6 +163,23 @@ test "the plan, the key and the caption name each head in the print as the model
   expect names_in_caption(printed) == entries.map(((_, name)) => name)
 }
 
+test "just the names that the model gives to nobody are queried, whatever the print shows" (
+  wanted: List<Typed>,
+  is_cropped: Bool,
+  is_mirrored: Bool,
+) {
+  cells = scatter(wanted.filter(cell => cell.is_head() or cell.cell is :name))
+  view = View { ..if is_cropped { columns(12, 12) } else { View {} }, is_mirrored }
+  queries = make(type_out(cells), view).queries
+  given = cells.filter(cell => cell.is_head()).map(head => model_name(head, cells))
+  names = cells.filter(cell => cell.cell is :name).map(cell => "{cell.letter()}")
+  for name in names {
+    expect queries.count(query => query.contains(name)) == if given.has(name) { 0 } else { 1 }
+  }
+
+  expect queries.all(query => names.any(name => query.contains(name)))
+}
+
 test "in any tangle of leaders, each head is listed, and each name is printed once or queried" (
   wanted: List<Typed>,
 ) {
