@@ -32,6 +32,19 @@ pub fn arrange(people: [Person], view: View) -> List<Figure> {
     }
   }
 
+  // Each figure is where the viewer sees that person.
+  claim every figure in result { is_as_seen(figure, view) }
+
+  // The rows are those that were found, in the same order.
+  claim is_in_order(result)
+  claim every figure in result {
+    is_numbered_by(
+      figure.person.head.at,
+      figure.row,
+      find_rows(people.map(person => person.head), view),
+    )
+  }
+
   row_of = number_rows(find_rows(people.map(person => person.head), view))
   shown = people.filter(person => view.shows(person.head.at))
   figures = shown.map(person => Figure {
@@ -43,15 +56,47 @@ pub fn arrange(people: [Person], view: View) -> List<Figure> {
   figures.sorted_by(figure => (figure.row else Int.max_value(), figure.at.column, figure.at.line))
 }
 
-spec fn is_inside(at: Point, view: View) -> Bool {
+pub spec fn is_inside(at: Point, view: View) -> Bool {
   at.column >= view.columns.first
     and at.line >= view.lines.first
     and not (view.columns.last is some(right) and at.column > right)
     and not (view.lines.last is some(bottom) and at.line > bottom)
 }
 
-spec fn is_not_right_of(a: Point, b: Point, view: View) -> Bool {
+pub spec fn is_not_right_of(a: Point, b: Point, view: View) -> Bool {
   if view.is_mirrored { a.column >= b.column } else { a.column <= b.column }
+}
+
+pub spec fn is_as_seen(figure: Figure, view: View) -> Bool {
+  sketched = figure.person.head.at
+  is_inside(sketched, view)
+    and figure.at.line == sketched.line
+    and figure.at.column == if view.is_mirrored { -sketched.column } else { sketched.column }
+}
+
+spec fn is_numbered_by(head: Point, row: Int?, found: [rows.Row]) -> Bool {
+  if row is some(number) {
+    0 <= number < found.size and found[number].has(head)
+  } else {
+    every other in found { not other.has(head) }
+  }
+}
+
+pub spec fn is_in_order(figures: [Figure]) -> Bool {
+  every j in 0..figures.size {
+    every i in 0..j { may_precede(figures[i], figures[j]) }
+  }
+}
+
+// Within a row, or among those between rows, it's left before right and then upper before lower.
+pub spec fn may_precede(a: Figure, b: Figure) -> Bool {
+  if a.row != b.row { return is_in_earlier_row(a, b) }
+  a.at.column < b.at.column or (a.at.column == b.at.column and a.at.line <= b.at.line)
+}
+
+// Those between rows come after every row.
+pub spec fn is_in_earlier_row(a: Figure, b: Figure) -> Bool {
+  a.row is some(own) and not (b.row is some(other) and other <= own)
 }
 
 // Rows come from the whole sketch, so that a crop doesn't regroup people, and a held child is in
@@ -63,6 +108,8 @@ fn find_rows(heads: [Head], view: View) -> List<rows.Row> {
 }
 
 fn number_rows(found: [rows.Row]) -> Map<Point, Int> {
+  claim every head: Point { is_numbered_by(head, result.get(head), found) }
+
   var row_of = Map<Point, Int>()
   for number, row in found {
     for head in row { row_of[head] = number }

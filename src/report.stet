@@ -2,8 +2,8 @@
 import ./caption
 import ./key
 import ./lineup
-import ./naming
-import ./sections
+import ./naming { Person }
+import ./sections { Section }
 import ./sketch
 import ./view { View }
 
@@ -14,11 +14,47 @@ pub type EmptyPrint {}
 // Names are attached before the crop, so that cutting off one of two heads can't settle a tie.
 pub fn make(typed: Str, view: View) -> Report {
   named = naming.attach(sketch.read(typed))
-  figures = lineup.arrange(named.people, view)
-  if figures.is_empty() { fail EmptyPrint {} }
-  parts = sections.divide(figures)
+  parts = lay_out(named.people, view)
+  if parts.is_empty() { fail EmptyPrint {} }
   Report {
     text: "{caption.write(parts)}\n{key.write(parts)}",
     queries: named.queries.map(query => query.message()),
   }
+}
+
+// Returns what the caption and the key have to say, before it's put into words.
+fn lay_out(people: [Person], view: View) -> List<Section> {
+  // Everyone inside the crop is listed once, with their own name or lack of one, and nobody else.
+  claim every someone: Person {
+    sections.everyone_in(result).count(figure => figure.person == someone)
+      == if lineup.is_inside(someone.head.at, view) {
+        people.count(person => person == someone)
+      } else {
+        0
+      }
+  }
+
+  claim every section in result {
+    every figure in section.figures { lineup.is_as_seen(figure, view) }
+  }
+
+  // Each sentence runs from the viewer's left, which is the sketch's right in a mirrored print.
+  claim every section in result {
+    every j in 0..section.figures.size {
+      every i in 0..j {
+        lineup.is_not_right_of(
+          section.figures[i].person.head.at,
+          section.figures[j].person.head.at,
+          view,
+        )
+      }
+    }
+  }
+
+  claim sections.are_from_the_back(result) and sections.are_titled(result)
+
+  figures = lineup.arrange(people, view)
+  parts = sections.divide(figures)
+  proof sections.same_people(parts, figures)
+  parts
 }

@@ -1,7 +1,10 @@
 // Divides the lineup into rows and into those who are near one person, and says where each is.
+part proofs/sections
+
 import unicode
 import ./geometry { squared_distance }
-import ./lineup { Figure }
+import ./lineup { Figure, is_in_earlier_row, is_in_order }
+import ./naming { Person }
 
 // `place` is as "back row" or "in front of Awa". It's none for a print's only row.
 pub data Section { place: Text?, figures: List<Figure> }
@@ -10,32 +13,96 @@ pub data Section { place: Text?, figures: List<Figure> }
 data Landmark { figure: Figure, place: Text }
 
 pub fn divide(figures: [Figure]) -> List<Section> {
+  proved require is_in_order(figures)
+
   // Nobody is dropped or repeated on the way to the caption and the key.
   claim every someone: Figure {
     times_listed(someone, result) == figures.count(figure => figure == someone)
   }
 
+  // The lineup's order is kept, within each section and from row to row.
+  claim every section in result { is_run_of(section.figures, figures) }
+  claim are_from_the_back(result)
+  claim are_titled(result)
+
   rows = row_sections(figures.filter(figure => figure.row is not none))
-  rows + near_sections(
+  between = near_sections(
     figures.filter(figure => figure.row is none),
     landmarks_in(rows),
     count_names(figures),
   )
+  prove every section in rows { is_row(section) }
+  prove every section in between { not is_row(section) }
+  prove every i, section in rows + between { is_row(section) == (i < rows.size) }
+  rows + between
 }
 
-spec fn times_listed(someone: Figure, sections: [Section]) -> Int {
+pub spec fn times_listed(someone: Figure, sections: [Section]) -> Int {
   sections.sum(section => section.figures.count(figure => figure == someone))
 }
 
+pub spec fn everyone_in(sections: [Section]) -> [Figure] {
+  sections.flat_map(section => section.figures)
+}
+
+// A section has people from just one row, or from none, and keeps them in order.
+pub spec fn is_run_of(run: [Figure], figures: [Figure]) -> Bool {
+  run.size > 0
+    and is_in_order(run)
+    and every figure in run { figures.has(figure) and figure.row == run[0].row }
+}
+
+// Each row is one section, and comes before the rows in front of it and those between rows.
+pub spec fn are_from_the_back(sections: [Section]) -> Bool {
+  every j in 0..sections.size {
+    every i in 0..j {
+      every later in sections[j].figures {
+        every earlier in sections[i].figures {
+          later.row is none or is_in_earlier_row(earlier, later)
+        }
+      }
+    }
+  }
+}
+
+// Of several rows, the first is called the back row, and the last is called the front row.
+pub spec fn are_titled(sections: [Section]) -> Bool {
+  every i in 1..sections.size {
+    if is_row(sections[i]) {
+      is_last = i == sections.size - 1 or not is_row(sections[i + 1])
+      sections[0].place == "back row" and if is_last { sections[i].place == "front row" }
+    }
+  }
+}
+
+spec fn is_row(section: Section) -> Bool {
+  section.figures.size > 0 and section.figures[0].row is not none
+}
+
 fn row_sections(figures: [Figure]) -> List<Section> {
+  proved require is_in_order(figures), every figure in figures { figure.row is not none }
+  claim every section in result { is_run_of(section.figures, figures) }
+  claim are_from_the_back(result)
+  claim if result.size > 1 {
+    result[0].place == "back row" and result[result.size - 1].place == "front row"
+  }
+
   claim every someone: Figure {
     times_listed(someone, result) == figures.count(figure => figure == someone)
   }
 
-  rows = figures.group_by(figure => figure.row).values()
+  rows = figures.chunks_by(figure => figure.row)
+  proof runs_are_rows(figures)
   var sections = List<Section>()
   for index, row in rows {
+    invariant sections.map(section => section.figures) == rows[..index]
+    invariant every i, section in sections { section.place == row_title(i, rows.size) }
+
     sections.push(Section { place: row_title(index, rows.size), figures: row })
+  }
+
+  prove every someone: Figure {
+    times_listed(someone, sections) == rows.sum(row => row.count(figure => figure == someone))
   }
 
   sections
@@ -46,6 +113,8 @@ fn near_sections(
   landmarks: [Landmark],
   name_counts: Map<Text, Int>,
 ) -> List<Section> {
+  proved require is_in_order(figures), every figure in figures { figure.row is none }
+  claim every section in result { is_run_of(section.figures, figures) }
   claim every someone: Figure {
     times_listed(someone, result) == figures.count(figure => figure == someone)
   }
