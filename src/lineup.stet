@@ -121,6 +121,12 @@ fn number_rows(found: [rows.Row]) -> Map<Point, Int> {
 // Two names in Arabic or N'Ko script would swap sides on screen, unless a left-to-right mark comes
 // between them.
 pub fn Figure.shown_name(self) -> Text {
+  claim if @person.label is some(label) and not label.is_unknown() {
+    result == label.text or result == label.text + "\u{200e}"
+  } else {
+    result == "[unidentified]"
+  }
+
   name = @person.name() else return placeholder
   if name.char_list().any(c => is_right_to_left(c)) { "{name}\u{200e}" } else { name }
 }

@@ -53,8 +53,15 @@ fn lay_out(people: [Person], view: View) -> List<Section> {
 
   claim sections.are_from_the_back(result) and sections.are_titled(result)
 
+  // Someone between rows is placed by the nearest person in a row of the print.
+  claim every section in result { sections.is_placed(section, sections.everyone_in(result)) }
+
   figures = lineup.arrange(people, view)
   parts = sections.divide(figures)
   proof sections.same_people(parts, figures)
+  prove every section in parts { sections.is_placed(section, sections.everyone_in(parts)) } by {
+    sections.placed_in_any_order(section, figures, sections.everyone_in(parts))
+  }
+
   parts
 }

@@ -2,7 +2,7 @@
 part proofs/sections
 
 import unicode
-import ./geometry { squared_distance }
+import ./geometry { Point, squared_distance }
 import ./lineup { Figure, is_in_earlier_row, is_in_order }
 import ./naming { Person }
 
@@ -25,12 +25,18 @@ pub fn divide(figures: [Figure]) -> List<Section> {
   claim are_from_the_back(result)
   claim are_titled(result)
 
+  // Someone between rows is placed by the nearest person in a row, on the side where they're seen.
+  claim every section in result { is_placed(section, figures) }
+
   rows = row_sections(figures.filter(figure => figure.row is not none))
-  between = near_sections(
-    figures.filter(figure => figure.row is none),
-    landmarks_in(rows),
-    count_names(figures),
-  )
+  landmarks = landmarks_in(rows)
+  between =
+    near_sections(figures.filter(figure => figure.row is none), landmarks, count_names(figures))
+  prove every section in between { is_placed(section, figures) } by {
+    landmarks_are_the_rows(section, landmarks, figures)
+  }
+
+  prove every section in rows { is_placed(section, figures) }
   prove every section in rows { is_row(section) }
   prove every section in between { not is_row(section) }
   prove every i, section in rows + between { is_row(section) == (i < rows.size) }
@@ -79,9 +85,53 @@ spec fn is_row(section: Section) -> Bool {
   section.figures.size > 0 and section.figures[0].row is not none
 }
 
+pub spec fn is_placed(section: Section, figures: [Figure]) -> Bool {
+  every figure in section.figures {
+    figure.row is not none or any other in figures {
+      is_nearest_in_a_row(other, figure, figures)
+        and section.place is some(place)
+        and describes(place, figure, other)
+    }
+  }
+}
+
+spec fn is_nearest_in_a_row(nearest: Figure, to: Figure, figures: [Figure]) -> Bool {
+  nearest.row is not none and every other in figures {
+    other.row is none or apart(to.at, nearest.at) <= apart(to.at, other.at)
+  }
+}
+
+// The squared distance, where a line is two columns tall.
+spec fn apart(a: Point, b: Point) -> Int {
+  (a.column - b.column) * (a.column - b.column) + 4 * (a.line - b.line) * (a.line - b.line)
+}
+
+// A place begins with the side and the other person's name. Their own place may follow.
+spec fn describes(place: [u8], figure: Figure, other: Figure) -> Bool {
+  opaque
+  (side(figure.at, other.at) + " " + called(other)).is_prefix_of(place)
+}
+
+spec fn called(figure: Figure) -> [u8] {
+  if figure.person.name() is some(name) { name } else { "the unidentified person (" }
+}
+
+// A head that's higher or lower, and within a column, is straight behind or in front.
+spec fn side(at: Point, from: Point) -> [u8] {
+  sideways: [u8] = if at.column < from.column { "to the left of" } else { "to the right of" }
+  if at.line == from.line { return sideways }
+  is_straight = from.column - 1 <= at.column <= from.column + 1
+  if at.line < from.line {
+    if is_straight { "behind" } else { "behind and " + sideways }
+  } else {
+    if is_straight { "in front of" } else { "in front and " + sideways }
+  }
+}
+
 fn row_sections(figures: [Figure]) -> List<Section> {
   proved require is_in_order(figures), every figure in figures { figure.row is not none }
   claim every section in result { is_run_of(section.figures, figures) }
+  claim everyone_in(result) == figures
   claim are_from_the_back(result)
   claim if result.size > 1 {
     result[0].place == "back row" and result[result.size - 1].place == "front row"
@@ -96,6 +146,7 @@ fn row_sections(figures: [Figure]) -> List<Section> {
   var sections = List<Section>()
   for index, row in rows {
     invariant sections.map(section => section.figures) == rows[..index]
+    invariant everyone_in(sections) == rows[..index].flat_map(run => run)
     invariant every i, section in sections { section.place == row_title(i, rows.size) }
 
     sections.push(Section { place: row_title(index, rows.size), figures: row })
@@ -114,6 +165,8 @@ fn near_sections(
   name_counts: Map<Text, Int>,
 ) -> List<Section> {
   proved require is_in_order(figures), every figure in figures { figure.row is none }
+  claim every section in result { is_placed_by(section, landmarks) }
+
   claim every section in result { is_run_of(section.figures, figures) }
   claim every someone: Figure {
     times_listed(someone, result) == figures.count(figure => figure == someone)
@@ -123,11 +176,32 @@ fn near_sections(
   groups.map((place, group) => Section { place, figures: group })
 }
 
+spec fn is_placed_by(section: Section, landmarks: [Landmark]) -> Bool {
+  every figure in section.figures {
+    section.place is some(place) and is_placed_among(place, figure, landmarks)
+  }
+}
+
+spec fn is_placed_among(place: [u8], figure: Figure, landmarks: [Landmark]) -> Bool {
+  any nearest in landmarks {
+    describes(place, figure, nearest.figure) and every other in landmarks {
+      apart(figure.at, nearest.figure.at) <= apart(figure.at, other.figure.at)
+    }
+  }
+}
+
 fn landmarks_in(rows: [Section]) -> List<Landmark> {
+  claim result.map(landmark => landmark.figure) == everyone_in(rows)
+
   var landmarks = List<Landmark>()
-  for row in rows {
+  for index, row in rows {
+    invariant landmarks.map(landmark => landmark.figure) == everyone_in(rows[..index])
+
     prefix = if row.place is some(title) { "{title}, " } else { "" }
     for rank, figure in row.figures {
+      invariant landmarks.map(landmark => landmark.figure)
+        == everyone_in(rows[..index]) + row.figures[..rank]
+
       landmarks.push(Landmark { figure, place: "{prefix}{ordinal(rank + 1)} from left" })
     }
   }
@@ -165,6 +239,8 @@ fn count_names(figures: [Figure]) -> Map<Text, Int> {
 // Of two landmarks that are equally near, it takes the one behind, whose lap a child would be on.
 // Then it goes by the sketch's own columns, so that a mirrored print names the same person.
 fn place_near(figure: Figure, landmarks: [Landmark], name_counts: Map<Text, Int>) -> Text {
+  claim is_placed_among(result, figure, landmarks)
+
   nearest = landmarks.min_by(landmark => {
     sketched = landmark.figure.person.head.at
     (squared_distance(figure.at, landmark.figure.at), sketched.line, sketched.column)
@@ -186,8 +262,18 @@ table bearing(down: Int, across: Int) -> Str {
   _   | _      => "behind and to the right of"
 }
 
+// Whatever the wording, it never sends a reader the wrong way.
+pub proof fn bearing_never_misleads(down: Int, across: Int) {
+  claim if bearing(down, across).contains("left") { across < 0 }
+  claim if bearing(down, across).contains("right") { across >= 0 }
+  claim if bearing(down, across).contains("behind") { down < 0 }
+  claim if bearing(down, across).contains("front") { down > 0 }
+}
+
 // A name is enough only if nobody else in the print has it.
 fn Landmark.describe(self, name_counts: Map<Text, Int>) -> Text {
+  claim called(@figure).is_prefix_of(result)
+
   name = @figure.person.name() else return "the unidentified person ({@place})"
   shown = @figure.shown_name()
   if name_counts.get(unicode.name_key(name)) == 1 { shown } else { "{shown} ({@place})" }

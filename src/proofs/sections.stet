@@ -7,6 +7,7 @@ proof fn runs_are_rows(figures: [Figure]) {
   decreases figures.size
 
   spec runs = figures.chunks_by(figure => figure.row)
+  claim runs.flat_map(run => run) == figures
   claim every run in runs { is_run_of(run, figures) }
   claim every j in 0..runs.size {
     every i in 0..j { is_in_earlier_row(runs[i][0], runs[j][0]) }
@@ -34,6 +35,7 @@ pub proof fn same_people(sections: [Section], figures: [Figure]) {
     times_listed(someone, sections) == figures.count(figure => figure == someone)
   }
 
+  claim every someone: Figure { everyone_in(sections).has(someone) == figures.has(someone) }
   claim every someone: Person {
     everyone_in(sections).count(figure => figure.person == someone)
       == figures.count(figure => figure.person == someone)
@@ -54,4 +56,29 @@ pub proof fn same_people(sections: [Section], figures: [Figure]) {
 
 proof fn counts_add_up(sections: [Section], someone: Figure) {
   claim everyone_in(sections).count_of(someone) == times_listed(someone, sections)
+}
+
+// The nearest landmark is the nearest person in a row, since the landmarks are just those people.
+proof fn landmarks_are_the_rows(section: Section, landmarks: [Landmark], figures: [Figure]) {
+  require landmarks.map(landmark => landmark.figure)
+    == figures.filter(figure => figure.row is not none)
+  require is_placed_by(section, landmarks)
+  claim is_placed(section, figures)
+
+  prove every landmark in landmarks {
+    figures.has(landmark.figure) and landmark.figure.row is not none
+  }
+
+  prove every other in figures {
+    other.row is none or any landmark in landmarks { landmark.figure == other }
+  }
+}
+
+// Who is nearest doesn't depend on the order in which people are listed.
+pub proof fn placed_in_any_order(section: Section, a: [Figure], b: [Figure]) {
+  require is_placed(section, a), every someone: Figure { a.has(someone) == b.has(someone) }
+  claim is_placed(section, b)
+
+  prove every figure in a { b.has(figure) }
+  prove every figure in b { a.has(figure) }
 }
