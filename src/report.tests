@@ -1,3 +1,4 @@
+import ./output { entries_in_key, names_in_caption, numbers_in_plan }
 import ./view { Span }
 
 const family = """
@@ -110,31 +111,6 @@ fn model_name(head: Typed, cells: [Typed]) -> Text {
   if names.size == 1 { "{names[0].letter()}" } else { "[unidentified]" }
 }
 
-fn names_in_caption(printed: Str) -> List<Text> {
-  printed.cut_text("\n\n").0.lines().flat_map(sentence => {
-    list = sentence.cut_text(": ").1 else panic("each sentence has a list")
-    list.trim_suffix(".").split_text(", ").map(name => "{name}")
-  })
-}
-
-// Returns the names in the key's list, each with its number.
-fn entries_in_key(printed: Str) -> List<(Text, Text)> {
-  lines = printed.lines()
-  blank = lines.find_last_where(line => line.is_empty()) else panic("a blank line comes first")
-  lines[blank + 1..].map(line => {
-    words = line.words().list()
-    ("{words[0]}", "{words[1]}")
-  })
-}
-
-// Returns the numbers in the key's plan, in reading order.
-fn numbers_in_plan(printed: Str) -> List<Text> {
-  lines = printed.lines()
-  start = lines.find("Key") else panic("the key has a title")
-  end = lines.find_last_where(line => line.is_empty()) else panic("a blank line ends the plan")
-  lines[start + 1..end].flat_map(line => line.words().map(word => "{word}"))
-}
-
 test "the plan, the key and the caption name each head in the print as the model does" (
   wanted: List<Typed>,
   crop: [Coordinate; 4],
@@ -156,11 +132,11 @@ test "the plan, the key and the caption name each head in the print as the model
   )
   as_seen = shown.sorted_by(head => (head.line, if is_mirrored { -head.slot } else { head.slot }))
   entries = entries_in_key(printed)
-  by_number = Map.of_pairs(entries)
+  by_number = Map.of(entries, entry => (entry.number, entry.name))
   expect entries.size == shown.size and by_number.size == shown.size
   expect numbers_in_plan(printed).filter_map(number => by_number.get(number))
     == as_seen.map(head => model_name(head, cells))
-  expect names_in_caption(printed) == entries.map(((_, name)) => name)
+  expect names_in_caption(printed) == entries.map(entry => entry.name)
 }
 
 test "just the names that the model gives to nobody are queried, whatever the print shows" (
