@@ -6,6 +6,8 @@
   person would vanish from the caption.
 - **Are heads on neighboring lines one uneven row, or two staggered rows?** A sketch can't show
   which. They're taken as one row, unless one head is right in front of the other.
+- **Should rows that are typed too close be queried?** SPEC.md only asks for queries about names, so
+  they aren't. Outside the limits in README.md, a caption can have the wrong rows and exit with 0.
 - **Should a query stop the caption?** Here it doesn't. The caption is printed without the doubtful
   name, and the exit code says that it isn't final.
 
@@ -31,6 +33,8 @@
   steeper are never neighbors.
 - These are between rows: a lone head, a head halfway between two rows, a few who are scattered
   between two much longer rows, and a few who are each on the line just below a sitter's head.
+- A row that's higher than another wherever they overlap is listed before it. Otherwise rows go by
+  their average distance from the longest one.
 - Someone between rows is described by the nearest person in a row of the print, and by that
   person's place too if their name is missing or shared.
 - Rows are found before the crop, and titled after it. If the print shows nobody from a row, those

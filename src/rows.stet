@@ -19,7 +19,7 @@ data Link { left: Point, right: Point }
 pub fn find(heads: [Point]) -> List<Row> {
   runs = grow(heads)
   long_runs = runs.filter(run => run.size > 1)
-  if long_runs.is_empty() { return back_to_front(runs) }
+  if long_runs.is_empty() { return by_mean_depth(runs) }
 
   ordered = back_to_front(long_runs.map(run => without_strays(run, long_runs)))
   var found = List<Row>()
@@ -138,9 +138,15 @@ fn without_strays(run: Row, runs: [Row]) -> Row {
 
 // True if the row has a head on each side of this one, and both are within `step` lines of it.
 fn passes_within(row: Row, head: Point, step: Int) -> Bool {
-  left = row.get(row.partition_point(other => other.column <= head.column) - 1) else return false
-  right = row.get(row.partition_point(other => other.column < head.column)) else return false
+  (left, right) = flanks(row, head) else return false
   step_between(head, left) <= step and step_between(head, right) <= step
+}
+
+// Returns the row's nearest head on each side of this one, or none if the row doesn't reach it.
+fn flanks(row: Row, head: Point) -> (Point, Point)? {
+  left = try row.get(row.partition_point(other => other.column <= head.column) - 1)
+  right = try row.get(row.partition_point(other => other.column < head.column))
+  (left, right)
 }
 
 // Children can happen to be level with each other. They aren't a row if they're each just below a
@@ -166,9 +172,42 @@ fn is_on_lap(head: Point, adult: Point) -> Bool {
   head.line == adult.line + 1 and is_stacked(head, adult)
 }
 
+// A row waits for those that are plainly behind it. Averages alone could put it first, if it's
+// short and the rows bend differently. They decide the rest, and break any circle of waiting rows.
+fn back_to_front(rows: [Row]) -> List<Row> {
+  var waiting = by_mean_depth(rows), ordered = List<Row>()
+  var waits_for = waiting.map(row => waiting.count(other => is_plainly_behind(other, row)))
+  while not waiting.is_empty() {
+    next = waits_for.find(0) else 0
+    row = waiting.remove(next)
+    waits_for.remove(next)
+    for index, other in waiting {
+      if is_plainly_behind(row, other) { waits_for[index] -= 1 }
+    }
+
+    ordered.push(row)
+  }
+
+  ordered
+}
+
+// True if the rows overlap, and `back` is the higher all along the overlap.
+fn is_plainly_behind(back: Row, front: Row) -> Bool {
+  back[0].column <= front[front.size - 1].column
+    and front[0].column <= back[back.size - 1].column
+    and back.all(head => {
+      (left, right) = flanks(front, head) else return true
+      head.line < min(left.line, right.line)
+    })
+    and front.all(head => {
+      (left, right) = flanks(back, head) else return true
+      head.line > max(left.line, right.line)
+    })
+}
+
 // Rows are compared by how far they are from the longest one, since a short row at the low end of a
 // curve can have a lower average than the long row in front of it.
-fn back_to_front(rows: [Row]) -> List<Row> {
+fn by_mean_depth(rows: [Row]) -> List<Row> {
   longest = rows.max_by(row => row.size) else return []
   depths = rows.map(row => (mean_offset(row, longest), row))
   depths.sorted_by(((depth, _)) => depth).map(((_, row)) => row)

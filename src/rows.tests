@@ -1,3 +1,9 @@
+import random
+import ./canvas { Canvas, one_letter_name }
+import ./output
+import ./report
+import ./view { View }
+
 // In a drawing, each head is the number of the row that it should be found in, from the back, or
 // x if it's between rows.
 fn expect_rows(drawing: [Str]) {
@@ -72,6 +78,24 @@ test "a short row at the low end of a slope is still behind" {
   ])
 }
 
+test "a short row is in front of the row that bends over it, however low that row's ends are" {
+  expect_rows([
+    "1                                           1",
+    "    1                                   1",
+    "        1                           1",
+    "            1                   1",
+    "                1           1",
+    "                    1   1",
+    "",
+    "",
+    "                    2   2",
+    "                2           2",
+    "            2                   2",
+    "        2           3   3           2",
+    "    2                                   2",
+  ])
+}
+
 test "someone halfway between two rows joins neither, and doesn't join them together" {
   expect_rows(["1       1       1", "           x", "2       2       2"])
   expect_rows(["1       1       1", "        x", "2       2       2"])
@@ -114,6 +138,20 @@ test "curved rows of any length are recovered" (sizes: [RowSize; 3], spacing: Sp
   expect find(expected.flat_map(row => row).sorted_by(head => (head.line, head.column))) == expected
 }
 
+// Each head is between two of the next row's, and on one side it's only two lines from them.
+test "steep, staggered curves are recovered if they're three lines apart" {
+  (size, spacing, bend) = (each(3..=9), each(4, 6, 10, 16), each(-1, 1))
+  expected = [0, 1, 2].map(depth => List.filled_by(size + depth % 2, place => {
+    half_places = 2 * place - (size + depth % 2 - 1)
+    Point {
+      line: 10 + 3 * depth + bend * (half_places.abs() / 2),
+      column: 100 + half_places * spacing / 2,
+    }
+  }))
+
+  expect find(expected.flat_map(row => row).sorted_by(head => (head.line, head.column))) == expected
+}
+
 type Coordinate = Int where 1 <= it <= 14
 
 test "in any crowd, no head is in two rows, and each row runs left to right" (
@@ -127,4 +165,124 @@ test "in any crowd, no head is in two rows, and each row runs left to right" (
   for row in found {
     for i in 1..row.size { expect row[i - 1].column < row[i].column }
   }
+}
+
+// The tests below hold the command to the limits in README.md, under "When the rows are sure".
+
+type Curve = straight | uneven | arch | dip | uneven_arch
+
+// Every gap is at least `narrowest` columns, and is under one and a half times that.
+fn draw_row(edit rng: random.Rng, curve: Curve, narrowest: Int) -> Row {
+  size = rng.between(2, 12)
+  widest = (3 * narrowest - 1) / 2
+  var row = Row(), at = Point { line: 100, column: 1 }
+  for place in 1..=size {
+    row.push(at)
+    outward = (2 * place - size).sign()
+    down = match curve {
+      :straight => 0
+      :uneven => rng.between(-1, 1)
+      :arch => outward
+      :dip => -outward
+      :uneven_arch => if rng.chance(0.6) { outward } else { rng.between(-1, 1) }
+    }
+
+    at = at.moved(down, [narrowest, widest, rng.between(narrowest, widest)][rng.below(3)])
+  }
+
+  // Each row takes in column 200, so that they all overlap.
+  across = 200 - rng.between(1, row[size - 1].column)
+  row.map(head => head.moved(0, across))
+}
+
+// The nearest head on each side of a column, if the row reaches that far.
+fn model_flanks(row: Row, column: Int) -> List<Point> {
+  left = row.last_where(head => head.column <= column) else return []
+  right = row.first_where(head => head.column >= column) else return []
+  [left, right]
+}
+
+// How many lines apart two rows are where they come closest.
+fn lines_apart(back: Row, front: Row) -> Int {
+  below =
+    back.flat_map(head => model_flanks(front, head.column).map(other => other.line - head.line))
+  above =
+    front.flat_map(head => model_flanks(back, head.column).map(other => head.line - other.line))
+  (below + above).min() else panic("the rows overlap")
+}
+
+// Most rows come just as close to one behind them as `least_apart` allows.
+fn draw_rows(edit rng: random.Rng, curves: [Curve], least_apart: Int) -> List<Row> {
+  narrowest = rng.between(3, 12)
+  var drawn = List<Row>()
+  for _ in 0..rng.between(1, 5) {
+    curve = curves[rng.below(curves.size)]
+    row = draw_row(edit rng, curve, narrowest)
+    closest = drawn.map(back => lines_apart(back, row)).min() else least_apart
+    down = least_apart - closest + if rng.chance(0.7) { 0 } else { rng.between(1, 4) }
+    drawn.push(row.map(head => head.moved(down, 0)))
+  }
+
+  drawn
+}
+
+// Puts a child right below each of up to `most` people in the row.
+fn draw_laps(edit rng: random.Rng, row: Row, most: Size) -> List<Point> {
+  count = rng.between(0, most)
+  rng.sample(row, count).map(sitter => sitter.moved(1, 0))
+}
+
+// The caption has to list just these rows, from the back, and then the children.
+fn expect_caption(drawn: [Row], children: [Point], child_mark: Str, is_mirrored: Bool) {
+  var canvas = Canvas {}, names = Map<Point, Text>()
+  for number, head in drawn.flat_map(row => row) + children {
+    names[head] = one_letter_name(number)
+    canvas.write(
+      head,
+      "{if children.has(head) { child_mark } else { "@" }}{one_letter_name(number)}",
+    )
+  }
+
+  made = report.make(canvas.typed(), View { is_mirrored })
+  listed = output.sentences(made.text).map(sentence => output.names_in(sentence))
+  expected = drawn.map(
+    row => (if is_mirrored { row.reversed() } else { row }).filter_map(head => names.get(head))
+  )
+  expect listed.first_items(drawn.size) == expected
+  expect listed[drawn.size..].flat_map(group => group).sorted()
+    == children.filter_map(head => names.get(head)).sorted()
+  expect made.queries == []
+}
+
+test "rows of any shape are printed from the back if they stay three lines apart" (
+  seed: u64,
+  is_mirrored: Bool,
+) {
+  var rng = random.new(seed)
+  drawn = draw_rows(edit rng, Curve.all, least_apart: 3)
+  var children = List<Point>()
+  for row in drawn { children.append(draw_laps(edit rng, row, most: row.size)) }
+  expect_caption(drawn, children, "*", is_mirrored)
+}
+
+test "straight rows need only be two lines apart" (seed: u64, is_mirrored: Bool) {
+  var rng = random.new(seed)
+  drawn = draw_rows(edit rng, [:straight], least_apart: 2)
+  var children = List<Point>()
+  for row in drawn { children.append(draw_laps(edit rng, row, most: row.size)) }
+  expect_caption(drawn, children, "*", is_mirrored)
+}
+
+test "children on half the laps need no mark, if rows are straight and four lines apart" (
+  seed: u64,
+  is_mirrored: Bool,
+) {
+  var rng = random.new(seed)
+  drawn = draw_rows(edit rng, [:straight], least_apart: 4)
+  var children = List<Point>()
+  for row in drawn {
+    children.append(draw_laps(edit rng, row, most: row.size / 2))
+  }
+
+  expect_caption(drawn, children, "@", is_mirrored)
 }
