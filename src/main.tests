@@ -28,6 +28,35 @@ test "a query leaves a placeholder, and exits with 1" with scenarios {
   })
 }
 
+test "every query is printed, even for a part that's cropped away" with scenarios {
+  with_tool(() => {
+    result = run_command("--lines 1-1", input: "@ Ly\n\n\n@ Sy @\n\n\nBa")
+    expect result.exit_code == 1 and result.stdout.starts_with("Pictured: Ly.\n")
+    expect result.stderr.lines().map(line => "{line.cut('(').0}")
+      == ["query: \"Sy\" ", "query: \"Ba\" "]
+  })
+}
+
+const wedding: [u8] = embed "../examples/wedding.txt"
+
+test "the example in README.md has the captions that it shows" with scenarios {
+  with_tool(() => {
+    write_file("wedding", wedding)
+    whole = run_command("wedding")
+    expect whole.exit_code == 0
+    expect whole.stdout.cut_text("\n\n").0 == """
+      Back row, left to right: Oumar Sy, Seydou Keïta, [unidentified], Modibo, Bakary.
+      Front row, left to right: Kadiatou, Nana, Awa Traoré, Fanta, Marie-Ange.
+      In front of Awa Traoré: Ali.
+      """
+    expect run_command("wedding --columns 12-40 --mirror").stdout.cut_text("\n\n").0 == """
+      Back row, left to right: [unidentified], Seydou Keïta.
+      Front row, left to right: Fanta, Awa Traoré, Nana.
+      In front of Awa Traoré: Ali.
+      """
+  })
+}
+
 fn refused(message: Str) -> CommandResult {
   CommandResult { exit_code: 2, stderr: "caption: {message}\n" }
 }

@@ -110,3 +110,18 @@ test "a name on two leaders, or a head that's named both ways, is queried" {
   expect names("Sy ---@ Awa") == "_"
   expect asked(each("@--Awa--@", "Sy ---@ Awa")).size == 1
 }
+
+test "a leader that stops any shorter than it may is queried" {
+  expect names(each("Awa ----  @", drawn(["Awa ----", "         @"]))) == "Awa"
+  text =
+    each("Awa ----   @", drawn(["Awa ----", "          @"]), drawn(["Awa ----", "", "        @"]))
+  expect names(text) == "_"
+  expect asked(text)
+    == ["the leader from \"Awa\" (line 1, column 1) reaches no head. Whose name is it?"]
+}
+
+test "a leader may end at a corner" {
+  text = each(drawn(["Awa ------+", "          @"]), drawn(["Awa", " +------@"]))
+  expect names(text) == "Awa"
+  expect asked(text).is_empty()
+}

@@ -71,3 +71,22 @@ test "every mark is one head, whatever it touches" (pieces: List<Piece>) {
 
   expect read(text).heads == expected
 }
+
+const words: List<Text> = ["Sy", "Traoré", "N'Diaye", "Ouédraogo-Coulibaly", "J.", "2", "(aîné)"]
+const dividers: List<Text> = ["  ", "@", " * ", "--", " - ", "|", "\n"]
+
+type Choice = Int where 0 <= it <= 6
+
+test "every name is read whole, however long it is and whatever ends it" (
+  choices: List<(Choice, List<Choice>, Choice)>,
+) {
+  var text = "@", expected = List<Text>()
+  for (first, others, divider) in choices {
+    name = ([first] + others).map(choice => words[choice]).join(" ")
+    expected.push(name)
+    text.add(name + dividers[divider])
+  }
+
+  expect names(text) == expected
+  expect read(text).labels.all(label => not label.is_unknown())
+}
