@@ -166,13 +166,24 @@ fn near_sections(
 ) -> List<Section> {
   proved require is_in_order(figures), every figure in figures { figure.row is none }
   claim every section in result { is_placed_by(section, landmarks) }
-
   claim every section in result { is_run_of(section.figures, figures) }
   claim every someone: Figure {
     times_listed(someone, result) == figures.count(figure => figure == someone)
   }
 
   groups = figures.group_by(figure => place_near(figure, landmarks, name_counts))
+
+  // Everyone in a group was given that group's place.
+  prove every place, group in groups {
+    every figure in group { is_placed_among(place, figure, landmarks) }
+  }
+
+  // The groups have each person once between them.
+  prove every someone: Figure {
+    groups.entry_list().sum(entry => entry.value.count(figure => figure == someone))
+      == figures.count(figure => figure == someone)
+  }
+
   groups.map((place, group) => Section { place, figures: group })
 }
 
@@ -195,6 +206,7 @@ fn landmarks_in(rows: [Section]) -> List<Landmark> {
 
   var landmarks = List<Landmark>()
   for index, row in rows {
+    // The landmarks so far are everyone in the earlier rows.
     invariant landmarks.map(landmark => landmark.figure) == everyone_in(rows[..index])
 
     prefix = if row.place is some(title) { "{title}, " } else { "" }

@@ -47,10 +47,6 @@ pub proof fn same_people(sections: [Section], figures: [Figure]) {
     counts_add_up(sections, someone)
   }
 
-  prove every someone: Figure {
-    figures.count_of(someone) == figures.count(figure => figure == someone)
-  }
-
   prove is_permutation(everyone_in(sections), figures)
 }
 
@@ -65,10 +61,6 @@ proof fn landmarks_are_the_rows(section: Section, landmarks: [Landmark], figures
   require is_placed_by(section, landmarks)
   claim is_placed(section, figures)
 
-  prove every landmark in landmarks {
-    figures.has(landmark.figure) and landmark.figure.row is not none
-  }
-
   prove every other in figures {
     other.row is none or any landmark in landmarks { landmark.figure == other }
   }
@@ -79,6 +71,5 @@ pub proof fn placed_in_any_order(section: Section, a: [Figure], b: [Figure]) {
   require is_placed(section, a), every someone: Figure { a.has(someone) == b.has(someone) }
   claim is_placed(section, b)
 
-  prove every figure in a { b.has(figure) }
   prove every figure in b { a.has(figure) }
 }
