@@ -65,6 +65,25 @@ test "a row goes on past a wide gap" {
   expect_rows(["1   1                   1   1", "", "", "2   2   2   2   2   2   2   2"])
 }
 
+test "a row with a wide gap doesn't jump to the row that's seated in the gap" {
+  expect_rows([
+    "1      1                           1      1",
+    "",
+    "              2      2      2      2      2",
+  ])
+  expect_rows([
+    "1                           1      1",
+    "",
+    "       2                    2      2      2      2      2",
+  ])
+  expect_rows([
+    "                                          1",
+    "1      1                           1",
+    "",
+    "              2      2      2",
+  ])
+}
+
 test "a short row at the low end of a slope is still behind" {
   expect_rows([
     "2",
