@@ -292,6 +292,37 @@ test "straight rows need only be two lines apart" (seed: u64, is_mirrored: Bool)
   expect_caption(drawn, children, "*", is_mirrored)
 }
 
+// Each row is on a line of its own, starts anywhere, and has gaps of any width.
+fn draw_loose_rows(edit rng: random.Rng) -> List<Row> {
+  var drawn = List<Row>(), line = 1
+  for _ in 0..rng.between(2, 5) {
+    var row = Row(), column = rng.between(1, 60)
+    for _ in 0..rng.between(2, 8) {
+      row.push(Point { line, column })
+      column += if rng.chance(0.25) { rng.between(11, 60) } else { rng.between(1, 10) }
+    }
+
+    drawn.push(row)
+    line += if rng.chance(0.8) { 2 } else { 3 }
+  }
+
+  drawn
+}
+
+test "straight rows are never mixed or split, whatever their gaps" (seed: u64) {
+  var rng = random.new(seed)
+  drawn = draw_loose_rows(edit rng)
+  found = find(drawn.flat_map(row => row))
+  expect found == drawn.filter(row => found.has(row))
+
+  // A row may only be left out, as being between rows, if much longer ones are on both sides.
+  for index, row in drawn {
+    expect found.has(row)
+      or (drawn[..index].any(other => other.size >= 2 * row.size)
+        and drawn[index + 1..].any(other => other.size >= 2 * row.size))
+  }
+}
+
 test "children on half the laps need no mark, if rows are straight and four lines apart" (
   seed: u64,
   is_mirrored: Bool,
