@@ -29,8 +29,8 @@
 - A tie isn't settled by the other head having a name, or by its being cropped away.
 - A head with two names gets neither, and they're queried. `?` counts as a name here.
 - Queries cover the whole sketch, whatever the crop.
-- A row steps by one line between neighbors, or by two along a steep curve. Heads at 45 degrees or
-  steeper are never neighbors.
+- A row steps by one line between neighbors, or by two along a slope that also has a step of one.
+  Heads at 45 degrees or steeper are never neighbors.
 - These are between rows: a lone head, a head halfway between two rows, a few who are scattered
   between two much longer rows, and a few who are each on the line just below a sitter's head.
 - A row that's higher than another wherever they overlap is listed before it. Otherwise rows go by

@@ -7,7 +7,7 @@ import ./geometry { Point, columns_per_line }
 // Heads from left to right.
 pub type Row = List<Point>
 
-// A row steps by one line at most, except where a steep curve carries it on from one end.
+// A row steps by one line at most, except where it already slopes the same way.
 const max_step = 1
 const max_step_at_end = 2
 
@@ -41,14 +41,27 @@ fn grow(heads: [Point]) -> List<Row> {
     row_of[head] = index
   }
 
-  for link in links.sorted_by(link => link.cost(spacing)) {
+  // A steep link that's refused is tried again when a slope may have reached one of its heads.
+  var waiting = links.sorted_by(link => link.cost(spacing)).reversed()
+  var put_off = Map<Point, List<Link>>()
+  while waiting.pop() is some(link) {
     left = row_of.get(link.left) else panic("links are between heads")
     right = row_of.get(link.right) else panic("links are between heads")
     if left == right { continue }
-    joined = join(rows[left], rows[right]) else continue
+    joined = join(rows[left], rows[right]) else {
+      if link.step() > max_step {
+        for head in [link.left, link.right] { put_off.get_or_insert(head, []).push_unique(link) }
+      }
+
+      continue
+    }
+
     for head in rows[right] { row_of[head] = left }
     rows[left] = joined
     rows[right].clear()
+    for head in [link.left, link.right] {
+      if put_off.swap_remove(head) is some(again) { waiting.append(again.reversed()) }
+    }
   }
 
   rows.filter(row => not row.is_empty())
@@ -80,6 +93,8 @@ fn Link.step(self) -> Int { step_between(@left, @right) }
 
 fn Link.width(self) -> Int { @right.column - @left.column }
 
+fn Link.slope(self) -> Int { (@right.line - @left.line).sign() }
+
 // The median number of columns from a head to the next. It's 0 if no two heads are nearly level.
 fn usual_spacing(links: [Link]) -> Int {
   by_head = links.filter(link => link.step() <= max_step).group_by(link => link.left)
@@ -100,7 +115,8 @@ fn Link.cost(self, spacing: Int) -> Int {
   2 * @width() + half_places * spacing
 }
 
-// Returns the two as one row, or none if that would put heads side by side that aren't.
+// Returns the two as one row, or none if that would put heads side by side that aren't. `a` has a
+// head to the left of one of `b`'s.
 fn join(a: Row, b: Row) -> Row? {
   tagged = (a.map(head => (head, true)) + b.map(head => (head, false))).sorted_by(
     ((head, _)) => head.column
@@ -112,9 +128,21 @@ fn join(a: Row, b: Row) -> Row? {
     }
   }
 
-  allowed = if seams.size == 1 { max_step_at_end } else { max_step }
+  is_curve = seams is [seam] and carries_on_slope(seam, a, b)
+  allowed = if is_curve { max_step_at_end } else { max_step }
   if seams.any(seam => seam.step() > allowed or is_stacked(seam.left, seam.right)) { return none }
   tagged.map(((head, _)) => head)
+}
+
+// True if the row would rise or fall on through the seam, from the left run to the right. Otherwise
+// a steep seam is no curve, but a jump from one row to the next.
+fn carries_on_slope(seam: Link, left: Row, right: Row) -> Bool {
+  through = left.last_items(2) + right.first_items(2)
+  for i in 1..through.size {
+    if Link { left: through[i - 1], right: through[i] }.slope() != seam.slope() { return false }
+  }
+
+  through.size > 2
 }
 
 // Drops each head that's out of line with both its neighbors, and is as near to another row.

@@ -61,6 +61,17 @@ test "a row may curve steeply at its ends" {
   ])
 }
 
+test "a steep curve goes on, even if its outermost people stand closest" {
+  expect_rows([
+    "1                                                     1",
+    "",
+    "       1                                       1",
+    "",
+    "                 1                   1",
+    "                           1",
+  ])
+}
+
 test "a row goes on past a wide gap" {
   expect_rows(["1   1                   1   1", "", "", "2   2   2   2   2   2   2   2"])
 }
