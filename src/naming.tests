@@ -125,3 +125,10 @@ test "a leader may end at a corner" {
   expect names(text) == "Awa"
   expect asked(text).is_empty()
 }
+
+test "a leader that ends at a corner may stop short like any other" {
+  text = drawn(["@  Awa", "      +------@"])
+  expect names(text) == "_, Awa"
+  expect asked(text).is_empty()
+  expect names(drawn(["Awa ------+", "           @"])) == "Awa"
+}
