@@ -5,7 +5,7 @@ import ./naming
 import ./sketch
 
 // One person's head, name and leader. The strokes run from the name to the head, and the tips are
-// the places that the first and the last of them point at.
+// the places that the first and the last of them point at, or their own places if they're corners.
 data Drawn {
   head: Point,
   name: Text = "",
@@ -38,6 +38,7 @@ fn draw_near(edit rng: random.Rng, tip: Point) -> Point {
 }
 
 // Draws up to four straight runs. It turns by 45 degrees with or without a +, and by 90 with one.
+// Either end may be a + too.
 fn draw_leader(edit rng: random.Rng, number: Int) -> Drawn {
   name_tip = Point { line: rng.between(26, 38), column: rng.between(32, 56) }
   var at = name_tip, heading = rng.below(8), strokes = List<(Point, Char)>()
@@ -59,6 +60,8 @@ fn draw_leader(edit rng: random.Rng, number: Int) -> Drawn {
   }
 
   head_tip = at.moved(directions[heading].0, directions[heading].1)
+  if rng.chance(0.25) { strokes.insert(0, (name_tip, '+')) }
+  if rng.chance(0.25) { strokes.push((head_tip, '+')) }
   width = rng.between(1, 6)
   start = draw_near(edit rng, name_tip).moved(0, -rng.below(width))
   Drawn {
@@ -96,7 +99,7 @@ fn points_at(stroke: (Point, Char), place: Point) -> Bool {
   })
 }
 
-// True if the leader doesn't run into itself, and its name and head are nearest to its tips.
+// True if the leader doesn't run into itself, and its name and head are each nearest to one tip.
 fn Drawn.is_legible(self) -> Bool {
   cells = @cells()
   if Set.of(cells).size < cells.size { return false }
@@ -108,8 +111,8 @@ fn Drawn.is_legible(self) -> Bool {
     }
   }
 
-  is_nearer(@letters, than: path.last_items(max(path.size - 2, 0)) + [@head], to: name_tip)
-    and is_nearer([@head], than: path.first_items(max(path.size - 2, 0)) + @letters, to: head_tip)
+  is_nearer(@letters, than: [@head], to: name_tip)
+    and is_nearer([@head], than: @letters, to: head_tip)
 }
 
 // The other may be as close as it likes, if it isn't pointed at or mistaken for this one's own.
