@@ -24,7 +24,7 @@
   other character that isn't a mark of the sketch is refused, with its line and column.
 - Columns are counted by width on screen, in the order typed, even for right-to-left scripts.
 - A leader may stop short by two columns, or by a line and a column. It leads to whatever is nearest
-  to its tip, and is queried if there's a tie.
+  to its tip, other than itself, and is queried if there's a tie.
 - A name on a leader never falls back to the head beside it. A leader with no name is queried.
 - A tie isn't settled by the other head having a name, or by its being cropped away.
 - A head with two names gets neither, and they're queried. `?` counts as a name here.

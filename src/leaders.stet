@@ -18,7 +18,8 @@ pub fn trace(sketch: Sketch) -> List<Leader> {
   claim every leader in result { leads_among(leader, sketch.heads) }
 
   grid = Grid.of(sketch)
-  contacts = sketch.strokes.map(stroke => grid.contacts(stroke))
+  pieces = grid.unbroken_pieces()
+  contacts = sketch.strokes.map(stroke => grid.contacts(stroke, pieces))
 
   var lines = graph.UnionFind.new()
   for index, marks in contacts {
@@ -60,14 +61,35 @@ fn Grid.of(sketch: Sketch) -> Grid {
   Grid { marks, strokes: sketch.strokes }
 }
 
+// Gives the place of each stroke a number, which it shares with all that it reaches without a gap.
+fn Grid.unbroken_pieces(self) -> Map<Point, Size> {
+  var pieces = graph.UnionFind.new()
+  for index, stroke in @strokes {
+    for at in @joined_to(stroke) {
+      if @marks.get(at) is some(:stroke(other)) { _ = pieces.union(index, other) }
+    }
+  }
+
+  var numbers = Map<Point, Size>()
+  for index, stroke in @strokes { numbers[stroke.at] = pieces.find(index) }
+  numbers
+}
+
 // Returns what a stroke points straight at, and also what's nearest to it where it ends a line.
-fn Grid.contacts(self, stroke: Stroke) -> List<Mark> {
-  joined =
-    around(stroke.at).filter(at => @stroke_at(at) is some(other) and are_joined(stroke, other))
+// That's never its own piece of the line, which may well be nearer than what it leads to.
+fn Grid.contacts(self, stroke: Stroke, pieces: Map<Point, Size>) -> List<Mark> {
+  joined = @joined_to(stroke)
   var found = (joined + tips(stroke)).filter_map(at => @marks.get(at))
-  own = joined + [stroke.at]
-  for tip in loose_tips(stroke, joined) { found.append(@nearest_marks(tip, ignoring: own)) }
+  for tip in loose_tips(stroke, joined) {
+    others = around(tip).filter(at => pieces.get(at) != pieces.get(stroke.at))
+    found.append(@nearest_marks(tip, among: others))
+  }
+
   found
+}
+
+fn Grid.joined_to(self, stroke: Stroke) -> List<Point> {
+  around(stroke.at).filter(at => @stroke_at(at) is some(other) and are_joined(stroke, other))
 }
 
 fn Grid.stroke_at(self, at: Point) -> Stroke? {
@@ -75,10 +97,8 @@ fn Grid.stroke_at(self, at: Point) -> Stroke? {
 }
 
 // Returns all that are equally near, so that a line that ends between two heads leads to both.
-fn Grid.nearest_marks(self, tip: Point, ignoring: [Point]) -> List<Mark> {
-  in_reach = around(tip).filter(
-    at => squared_distance(tip, at) <= squared_reach and @marks.has(at) and not ignoring.has(at)
-  )
+fn Grid.nearest_marks(self, tip: Point, among: [Point]) -> List<Mark> {
+  in_reach = among.filter(at => squared_distance(tip, at) <= squared_reach and @marks.has(at))
   least = in_reach.map(at => squared_distance(tip, at)).min() else return []
   in_reach.filter(at => squared_distance(tip, at) == least).filter_map(at => @marks.get(at))
 }
