@@ -8,6 +8,16 @@
   which. They're taken as one row, unless one head is right in front of the other.
 - **Should rows that are typed too close be queried?** SPEC.md only asks for queries about names, so
   they aren't. Outside the limits in README.md, a caption can have the wrong rows and exit with 0.
+- **Should an unmarked child on a lap be queried?** In a curved row, an `@` on a lap is often level
+  with the sitter's neighbor. The child then takes the sitter's place in the row, and the sitter is
+  "behind" the child. A sketch can't tell that from someone who does stand behind, so it takes a `*`.
+- **Will sketches be typed in N'Ko or Arabic?** Columns are counted in the order typed. An editor
+  that reorders right-to-left text shows two such names on one line in each other's places, and the
+  caption wouldn't match the screen. The left-to-right mark that would stop this is refused.
+- **Should a note be allowed to hold a head?** Any line whose first mark is `#` is ignored, even if
+  it's indented. So a row that begins `#3 @` is left out with no query. Refusing it would also refuse
+  a note such as `# Sitting @ noon`.
+- **Are leaders ever dotted?** Dots are part of a name, so `Awa.....@` is captioned with its dots.
 - **Should a query stop the caption?** Here it doesn't. The caption is printed without the doubtful
   name, and the exit code says that it isn't final.
 
@@ -37,7 +47,7 @@
   their average distance from the longest one.
 - Someone between rows is described by the nearest person in a row of the print, and by that
   person's place too if their name is missing or shared.
-- Rows are found before the crop, and titled after it. If the print shows nobody from a row, those
+- Rows are found before the crop, and titled after it. If the print shows nobody from any row, those
   that it does show are grouped afresh, held children included.
 - The key numbers the rows from the back, and then those between rows, as the caption lists them.
 - A sentence separates its names by semicolons if one of them has a comma.
