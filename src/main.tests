@@ -37,6 +37,74 @@ test "every query is printed, even for a part that's cropped away" with scenario
   })
 }
 
+test "an @ that may be on a lap is queried if it's put in a row, whatever the print"
+    with scenarios {
+  with_tool(() => {
+    curved = """
+                  @ Awa       @ Ami
+      @ Sy    Ali @                       @ Ly
+      """
+    query = "query: the head at line 2, column 13 is right below another. If it's a child who's "
+      + "held, mark it *. If not, leave a clear line between them.\n"
+    expect run_command("", input: curved) == CommandResult {
+      exit_code: 1,
+      stdout: """
+        Back row, left to right: Awa, Ami, Ly.
+        Front row, left to right: Sy, Ali.
+
+        Key
+
+                      1           2
+          4           5                       3
+
+        1  Awa  back row
+        2  Ami  back row
+        3  Ly   back row
+        4  Sy   front row
+        5  Ali  front row
+
+        """,
+      stderr: query,
+    }
+
+    expect run_command("--columns 20- --mirror", input: curved) == CommandResult {
+      exit_code: 1,
+      stdout: "Left to right: Ly, Ami.\n\nKey\n\n              2\n  1\n\n1  Ly\n2  Ami\n",
+      stderr: query,
+    }
+
+    marked = run_command("", input: curved.replace("Ali @", "Ali *"))
+    expect marked.exit_code == 0
+    expect marked.stdout.starts_with("Left to right: Sy, Awa, Ami, Ly.\nIn front of Awa: Ali.\n")
+  })
+}
+
+test "an @ on a lap isn't queried if it's found to be between rows" with scenarios {
+  with_tool(() => {
+    straight = """
+      @ Sy        @ Awa       @ Ami
+              Ali @
+      """
+    expect run_command("", input: straight) == CommandResult {
+      stdout: """
+        Left to right: Sy, Awa, Ami.
+        In front of Awa: Ali.
+
+        Key
+
+          1           2           3
+                      4
+
+        1  Sy
+        2  Awa
+        3  Ami
+        4  Ali  in front of Awa
+
+        """,
+    }
+  })
+}
+
 const wedding: [u8] = embed "../examples/wedding.txt"
 
 test "the example in README.md has the captions that it shows" with scenarios {
