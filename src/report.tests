@@ -1,3 +1,6 @@
+import random
+import ./canvas { Canvas }
+import ./geometry { Point }
 import ./output { entries_in_key, names_in_caption, numbers_in_plan }
 import ./view { Span }
 
@@ -168,6 +171,60 @@ test "in any tangle of leaders, each head is listed, and each name is printed on
     is_queried = made.queries.any(query => query.contains(name))
     expect names.count(listed => listed == name) == if is_queried { 0 } else { 1 }
   }
+}
+
+// Packs unnamed heads so tightly that many are right below others, and many just miss that.
+fn draw_huddle(edit rng: random.Rng) -> Canvas {
+  var canvas = Canvas {}
+  for _ in 0..rng.between(2, 14) {
+    at = Point { line: rng.between(1, 5), column: rng.between(1, 20) }
+    canvas.write(at, if rng.chance(0.8) { "@" } else { "*" })
+  }
+
+  canvas
+}
+
+// Reads from the key whether each head is in a row, in reading order. Anyone who isn't is described
+// by someone else, and here nobody has a name.
+fn are_in_rows(printed: Str) -> List<Bool> {
+  places = Map.of(entries_in_key(printed), entry => (entry.number, entry.place))
+  numbers_in_plan(printed).map(number => {
+    place = places.get(number) else panic("each number has an entry")
+    not place.contains("unidentified")
+  })
+}
+
+test "just each @ that's right below another and in a row is queried, last, whatever the print" (
+  seed: u64,
+  is_cropped: Bool,
+  is_mirrored: Bool,
+) {
+  var rng = random.new(seed)
+  canvas = draw_huddle(edit rng)
+  heads = canvas.cells.keys().sorted_by(at => (at.line, at.column))
+  unheld = heads.filter(at => canvas.cells.get(at) == '@')
+
+  // A far name and a far leader make the other queries.
+  typed = "{canvas.typed()}\n\n\n\nSy\n\n\n\n---"
+  is_in_row = are_in_rows(make(typed, View {}).text)
+  var expected = List<Text>()
+  for index, at in heads {
+    is_below = unheld.any(
+      other => other.line == at.line - 1 and at.column - 2 <= other.column <= at.column + 2
+    )
+    if unheld.has(at) and is_below and is_in_row[index] {
+      expected.push(
+        "the head at line {at.line}, column {at.column} is right below another. If it's a child "
+          + "who's held, mark it *. If not, leave a clear line between them."
+      )
+    }
+  }
+
+  kept = heads[rng.below(heads.size)].column
+  view = View { ..if is_cropped { columns(kept, kept + 2) } else { View {} }, is_mirrored }
+  queries = make(typed, view).queries
+  expect queries[0].starts_with("\"Sy\"") and queries[1].starts_with("the leader")
+  expect queries[2..] == expected
 }
 
 test "a damaged sketch is captioned or refused, and never crashes" (position: u16, new_char: Char) {
