@@ -8,9 +8,6 @@
   which. They're taken as one row, unless one head is right in front of the other.
 - **Should rows that are typed too close be queried?** SPEC.md only asks for queries about names, so
   they aren't. Outside the limits in README.md, a caption can have the wrong rows and exit with 0.
-- **Should an unmarked child on a lap be queried?** In a curved row, an `@` on a lap is often level
-  with the sitter's neighbor. The child then takes the sitter's place in the row, and the sitter is
-  "behind" the child. A sketch can't tell that from someone who does stand behind, so it takes a `*`.
 - **Will sketches be typed in N'Ko or Arabic?** Columns are counted in the order typed. An editor
   that reorders right-to-left text shows two such names on one line in each other's places, and the
   caption wouldn't match the screen. The left-to-right mark that would stop this is refused.
@@ -28,6 +25,7 @@
 4. A name that's equally close to two heads is queried, and is given to neither.
 5. No name is lost in silence: each one is either given to a head or queried.
 6. Cropping or mirroring a print never changes who has which name.
+7. An `@` that's right below another is never put in a row of the sketch without a query.
 
 ## Other rules
 - A name may have letters, digits, single spaces or hyphens, quotes, brackets and `. , ? &`. Any
@@ -48,7 +46,7 @@
 - Someone between rows is described by the nearest person in a row of the print, and by that
   person's place too if their name is missing or shared.
 - Rows are found before the crop, and titled after it. If the print shows nobody from any row, those
-  that it does show are grouped afresh, held children included.
+  that it does show are grouped afresh, held children included. That adds no query.
 - The key numbers the rows from the back, and then those between rows, as the caption lists them.
 - A sentence separates its names by semicolons if one of them has a comma.
 - In the caption, a name in a right-to-left script is followed by an invisible left-to-right mark,

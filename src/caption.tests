@@ -5,8 +5,9 @@ import ./sketch
 import ./view { View }
 
 fn caption(drawing: [Str]) -> List<Text> {
-  people = naming.attach(sketch.read(drawing.join("\n"))).people
-  write(sections.divide(lineup.arrange(people, View {}))).lines().map(line => "{line}")
+  drawn = sketch.read(drawing.join("\n"))
+  figures = lineup.arrange(naming.attach(drawn).people, lineup.rows_in_sketch(drawn.heads), View {})
+  write(sections.divide(figures)).lines().map(line => "{line}")
 }
 
 test "one person, and one row" {

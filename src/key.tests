@@ -5,8 +5,9 @@ import ./sketch
 import ./view { View }
 
 fn key(drawing: [Str]) -> Text {
-  people = naming.attach(sketch.read(drawing.join("\n"))).people
-  write(sections.divide(lineup.arrange(people, View {})))
+  drawn = sketch.read(drawing.join("\n"))
+  figures = lineup.arrange(naming.attach(drawn).people, lineup.rows_in_sketch(drawn.heads), View {})
+  write(sections.divide(figures))
 }
 
 test "the key has a plan of the heads, and a line for each" {

@@ -11,8 +11,13 @@ const placeholder = "[unidentified]"
 // between rows.
 pub data Figure { person: Person, at: Point, row: Int? }
 
+// Rows come from the whole sketch, so that a crop doesn't regroup people. A held child is in none.
+pub fn rows_in_sketch(heads: [Head]) -> List<rows.Row> {
+  rows.find(heads.filter(head => not head.is_held).map(head => head.at))
+}
+
 // Lists the rows from back to front, and then those between rows, each from left to right.
-pub fn arrange(people: [Person], view: View) -> List<Figure> {
+pub fn arrange(people: [Person], sketched_rows: [rows.Row], view: View) -> List<Figure> {
   // Everyone inside the crop is listed once, with their own name or lack of one, and nobody else.
   claim every someone: Person {
     result.count(figure => figure.person == someone)
@@ -38,14 +43,10 @@ pub fn arrange(people: [Person], view: View) -> List<Figure> {
   // The rows are those that were found, in the same order.
   claim is_in_order(result)
   claim every figure in result {
-    is_numbered_by(
-      figure.person.head.at,
-      figure.row,
-      find_rows(people.map(person => person.head), view),
-    )
+    is_numbered_by(figure.person.head.at, figure.row, rows_in_print(people, sketched_rows, view))
   }
 
-  row_of = number_rows(find_rows(people.map(person => person.head), view))
+  row_of = number_rows(rows_in_print(people, sketched_rows, view))
   shown = people.filter(person => view.shows(person.head.at))
   figures = shown.map(person => Figure {
     person,
@@ -99,12 +100,11 @@ pub spec fn is_in_earlier_row(a: Figure, b: Figure) -> Bool {
   a.row is some(own) and not (b.row is some(other) and other <= own)
 }
 
-// Rows come from the whole sketch, so that a crop doesn't regroup people, and a held child is in
-// none. But if the print shows nobody from a row, those that it does show have to make the rows.
-fn find_rows(heads: [Head], view: View) -> List<rows.Row> {
-  found = rows.find(heads.filter(head => not head.is_held).map(head => head.at))
-  if found.any(row => row.any(at => view.shows(at))) { return found }
-  rows.find(heads.map(head => head.at).filter(at => view.shows(at)))
+// If the print shows nobody from a row of the sketch, those that it does show have to make the
+// rows.
+fn rows_in_print(people: [Person], sketched_rows: [rows.Row], view: View) -> List<rows.Row> {
+  if sketched_rows.any(row => row.any(at => view.shows(at))) { return sketched_rows }
+  rows.find(people.map(person => person.head.at).filter(at => view.shows(at)))
 }
 
 fn number_rows(found: [rows.Row]) -> Map<Point, Int> {

@@ -1,8 +1,10 @@
 // Turns the text of a sketch into all that the command prints.
 import ./caption
 import ./key
+import ./laps
 import ./lineup
 import ./naming { Person }
+import ./rows { Row }
 import ./sections { Section }
 import ./sketch
 import ./view { View }
@@ -13,17 +15,20 @@ pub type EmptyPrint {}
 
 // Names are attached before the crop, so that cutting off one of two heads can't settle a tie.
 pub fn make(typed: Str, view: View) -> Report {
-  named = naming.attach(sketch.read(typed))
-  parts = lay_out(named.people, view)
+  drawn = sketch.read(typed)
+  named = naming.attach(drawn)
+  sketched_rows = lineup.rows_in_sketch(drawn.heads)
+  parts = lay_out(named.people, sketched_rows, view)
   if parts.is_empty() { fail EmptyPrint {} }
   Report {
     text: "{caption.write(parts)}\n{key.write(parts)}",
-    queries: named.queries.map(query => query.message()),
+    queries: named.queries.map(query => query.message())
+      + laps.find_doubtful(drawn.heads, sketched_rows).map(at => laps.query(at)),
   }
 }
 
 // Returns what the caption and the key have to say, before it's put into words.
-fn lay_out(people: [Person], view: View) -> List<Section> {
+fn lay_out(people: [Person], sketched_rows: [Row], view: View) -> List<Section> {
   // Everyone inside the crop is listed once, with their own name or lack of one, and nobody else.
   claim every someone: Person {
     sections.everyone_in(result).count(figure => figure.person == someone)
@@ -56,7 +61,7 @@ fn lay_out(people: [Person], view: View) -> List<Section> {
   // Someone between rows is placed by the nearest person in a row of the print.
   claim every section in result { sections.is_placed(section, sections.everyone_in(result)) }
 
-  figures = lineup.arrange(people, view)
+  figures = lineup.arrange(people, sketched_rows, view)
   parts = sections.divide(figures)
   proof sections.same_people(parts, figures)
   prove every section in parts { sections.is_placed(section, sections.everyone_in(parts)) } by {

@@ -156,7 +156,9 @@ test "just the names that the model gives to nobody are queried, whatever the pr
     expect queries.count(query => query.contains(name)) == if given.has(name) { 0 } else { 1 }
   }
 
-  expect queries.all(query => names.any(name => query.contains(name)))
+  // The only other query is for a head that may be on a lap, which has its own test below.
+  others = queries.filter(query => not names.any(name => query.contains(name)))
+  expect others.all(query => query.contains("is right below another"))
 }
 
 test "in any tangle of leaders, each head is listed, and each name is printed once or queried" (

@@ -1,0 +1,55 @@
+// Finds the heads that were put in a row, but may be children on laps who weren't marked *.
+import ./geometry { Point }
+import ./rows { Row }
+import ./sketch { Head }
+
+// A head is right below another if it's on the next line, and within this many columns.
+const max_across = 2
+
+// A sketch can't tell a child on a lap from someone who's in the next row, so each is a query.
+pub fn find_doubtful(heads: [Head], sketched_rows: [Row]) -> List<Point> {
+  // They're just the heads that are in doubt, once each and in the same order.
+  claim result == heads.filter(head => is_in_doubt(head, heads, sketched_rows)).map(head => head.at)
+
+  unheld = Set.of(heads.filter(head => not head.is_held).map(head => head.at))
+  in_rows = Set.of(sketched_rows.flat_map(row => row))
+  var doubtful = List<Point>()
+  for index, head in heads {
+    invariant doubtful
+      == heads[..index].filter(done => is_in_doubt(done, heads, sketched_rows)).map(done => done.at)
+
+    prove in_rows.has(head.at) == any row in sketched_rows { row.has(head.at) }
+    prove (any other: Point { unheld.has(other) and is_right_below(head.at, other) })
+      == any upper in heads { not upper.is_held and is_right_below(head.at, upper.at) }
+    if not head.is_held and in_rows.has(head.at) and is_below_any(head.at, unheld) {
+      doubtful.push(head.at)
+    }
+  }
+
+  doubtful
+}
+
+spec fn is_in_doubt(lower: Head, heads: [Head], sketched_rows: [Row]) -> Bool {
+  not lower.is_held
+    and (any row in sketched_rows { row.has(lower.at) })
+    and any upper in heads { not upper.is_held and is_right_below(lower.at, upper.at) }
+}
+
+spec fn is_right_below(lower: Point, upper: Point) -> Bool {
+  lower.line == upper.line + 1 and -2 <= lower.column - upper.column <= 2
+}
+
+fn is_below_any(at: Point, others: Set<Point>) -> Bool {
+  claim result == any other: Point { others.has(other) and is_right_below(at, other) }
+
+  for across in -max_across..=max_across {
+    if others.has(at.moved(-1, across)) { return true }
+  }
+
+  false
+}
+
+pub fn query(at: Point) -> Text {
+  "the head at {at.describe()} is right below another. If it's a child who's held, mark it *. "
+    + "If not, leave a clear line between them."
+}
