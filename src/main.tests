@@ -138,6 +138,14 @@ test "a sketch that can't be read prints no caption, and exits with 2" with scen
   })
 }
 
+test "a row that begins with # is refused, and isn't taken for a note" with scenarios {
+  with_tool(() => {
+    expect run_command("", input: "  @ Sy      @ Ba\n\n\n#3 @      @ Awa      @ Ami\n") == refused(
+      "line 4, column 1: this note holds a head. Remove the #, or start the line with \"# \""
+    )
+  })
+}
+
 test "options crop and mirror the print" with scenarios {
   with_tool(() => {
     expect run_command("pair --mirror").stdout.starts_with("Left to right: Ba, Sy.\n")
