@@ -37,6 +37,11 @@ fn describe_char(c: Char) -> Text {
 pub fn Label.is_unknown(self) -> Bool { @text.bytes.all(byte => byte is '?' | ' ' | '-') }
 
 pub fn read(text: Str) -> Sketch {
+  // No head is dropped, except on a line that begins with "# ".
+  claim if succeeds {
+    result.heads.size == text.lines().sum(line => heads_on(line))
+  }
+
   var sketch = Sketch {}
   for index, line in text.lines() {
     if not line.trim_start().starts_with("#") { sketch.add_line(index + 1, line.char_list()) }
@@ -46,9 +51,19 @@ pub fn read(text: Str) -> Sketch {
   sketch
 }
 
+spec fn heads_on(line: Str) -> Int {
+  if line.starts_with("# ") { 0 } else { count_heads(line.char_list()) }
+}
+
+spec fn count_heads(chars: [Char]) -> Int { chars.count(c => c is '@' | '*') }
+
 fn Sketch.add_line(edit self, line: Int, chars: [Char]) {
+  claim if succeeds { @heads.size == old @heads.size + count_heads(chars) }
+
   var index = 0, column = 1
   while index < chars.size {
+    invariant @heads.size == old @heads.size + count_heads(chars[..index])
+
     at = Point { line, column }
     first = chars[index]
     size = if is_name_char(first) { name_size(chars[index..]) } else { 1 }
@@ -92,6 +107,8 @@ fn read_label(chars: [Char], at: Point, width: Int) -> Label {
 
 // A name goes on across a single space or hyphen, as in "Marie-Ange Diarra".
 fn name_size(chars: [Char]) -> Int {
+  claim 0 <= result <= chars.size and count_heads(chars[..result]) == 0
+
   var size = 0
   for index, c in chars {
     if is_name_char(c) {
@@ -106,6 +123,8 @@ fn name_size(chars: [Char]) -> Int {
 
 // A semicolon is left out, so that a caption can always use it to separate names.
 fn is_name_char(c: Char) -> Bool {
+  claim if c is '@' | '*' { not result }
+
   unicode.is_letter(c)
     or unicode.is_digit(c)
     or unicode.category(c) is :nonspacing_mark | :spacing_mark

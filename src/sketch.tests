@@ -58,18 +58,54 @@ table Piece | text: Str {
   newline   | "\n"
 }
 
-test "every mark is one head, whatever it touches" (pieces: List<Piece>) {
-  text = "@" + pieces.map(piece => piece.text).join("")
-  var expected = List<Head>()
+fn marks_in(text: Str) -> List<Head> {
+  var marks = List<Head>()
   for line, typed in text.lines() {
+    if typed.starts_with("# ") { continue }
     for column, byte in typed.bytes {
       if byte is '@' | '*' {
-        expected.push(Head { at: at(line + 1, column + 1), is_held: byte == '*' })
+        marks.push(Head { at: at(line + 1, column + 1), is_held: byte == '*' })
       }
     }
   }
 
-  expect read(text).heads == expected
+  marks
+}
+
+test "every mark is one head, whatever it touches" (pieces: List<Piece>) {
+  text = "@" + pieces.map(piece => piece.text).join("")
+  expect read(text).heads == marks_in(text)
+}
+
+table Opening | text: Str {
+  no_note     | ""
+  spaced      | "# "
+  bare        | "#"
+  numbered    | "#3 "
+  doubled     | "## "
+  indented    | "  # "
+  tabbed      | "\t# "
+}
+
+test "every mark is a head or is refused, unless its line begins with # and a space" (
+  lines: List<(Opening, List<Piece>)>,
+) {
+  var text = "@"
+  for (opening, pieces) in lines {
+    text.add("\n{opening.text}{pieces.map(piece => piece.text).join("")}")
+  }
+
+  marks = marks_in(text)
+  typed = text.lines()
+  for mark in marks {
+    hash = typed[mark.at.line - 1].find('#') else continue
+    expect refusal(text)
+      == "line {mark.at.line}, column {hash + 1}: this note holds a head. Remove the #, or start "
+        + "the line with \"# \""
+    return
+  }
+
+  expect read(text).heads == marks
 }
 
 const words: List<Text> = ["Sy", "Traoré", "N'Diaye", "Ouédraogo-Coulibaly", "J.", "2", "(aîné)"]
