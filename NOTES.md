@@ -11,9 +11,6 @@
 - **Will sketches be typed in N'Ko or Arabic?** Columns are counted in the order typed. An editor
   that reorders right-to-left text shows two such names on one line in each other's places, and the
   caption wouldn't match the screen. The left-to-right mark that would stop this is refused.
-- **Should a note be allowed to hold a head?** Any line whose first mark is `#` is ignored, even if
-  it's indented. So a row that begins `#3 @` is left out with no query. Refusing it would also refuse
-  a note such as `# Sitting @ noon`.
 - **Are leaders ever dotted?** Dots are part of a name, so `Awa.....@` is captioned with its dots.
 - **Should a query stop the caption?** Here it doesn't. The caption is printed without the doubtful
   name, and the exit code says that it isn't final.
@@ -26,11 +23,14 @@
 5. No name is lost in silence: each one is either given to a head or queried.
 6. Cropping or mirroring a print never changes who has which name.
 7. An `@` that's right below another is never put in a row of the sketch without a query.
+8. No head is dropped in silence, except on a line that begins with "# ".
 
 ## Other rules
 - A name may have letters, digits, single spaces or hyphens, quotes, brackets and `. , ? &`. Any
   other character that isn't a mark of the sketch is refused, with its line and column.
 - Columns are counted by width on screen, in the order typed, even for right-to-left scripts.
+- Only an ordinary space after `#` lets a note hold a head, and not a tab or a no-break space. In
+  the place of a note that's refused, a tab before the `#` counts as one column.
 - A leader may stop short by two columns, or by a line and a column. It leads to whatever is nearest
   to its tip, other than itself, and is queried if there's a tie.
 - A name on a leader never falls back to the head beside it. A leader with no name is queried.

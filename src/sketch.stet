@@ -18,7 +18,12 @@ pub data Stroke { at: Point, shape: Shape }
 // Each list is in reading order.
 pub data Sketch { heads: List<Head> = [], labels: List<Label> = [], strokes: List<Stroke> = [] }
 
-pub type Mistake = no_heads | tab(Point) | stray(Point, Char) | not_a_name(Point, Text)
+pub type Mistake =
+  | no_heads
+  | tab(Point)
+  | stray(Point, Char)
+  | not_a_name(Point, Text)
+  | head_in_note(Point)
 
 pub fn Mistake.message(self) -> Text {
   match self {
@@ -26,6 +31,8 @@ pub fn Mistake.message(self) -> Text {
     :tab(at) => "{at.describe()}: a tab has no fixed width. Use spaces"
     :stray(at, c) => "{at.describe()}: {describe_char(c)} has no meaning in a sketch"
     :not_a_name(at, text) => "{at.describe()}: \"{text}\" isn't a name. Write ? if it's unknown"
+    :head_in_note(at) =>
+      "{at.describe()}: this note holds a head. Remove the #, or start the line with \"# \""
   }
 }
 
@@ -44,7 +51,14 @@ pub fn read(text: Str) -> Sketch {
 
   var sketch = Sketch {}
   for index, line in text.lines() {
-    if not line.trim_start().starts_with("#") { sketch.add_line(index + 1, line.char_list()) }
+    chars = line.char_list()
+    unindented = line.trim_start()
+    if not unindented.starts_with("#") {
+      sketch.add_line(index + 1, chars)
+    } else if not line.starts_with("# ") and chars.any(c => c is '@' | '*') {
+      // This may be a row that begins with its number, as in "#3 @".
+      fail Mistake.head_in_note(Point { line: index + 1, column: line.size - unindented.size + 1 })
+    }
   }
 
   if sketch.heads.is_empty() { fail Mistake.no_heads }

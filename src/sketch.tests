@@ -35,8 +35,14 @@ test "columns are counted as they look, and not in bytes" {
 }
 
 test "comments, a byte-order mark and CR LF move nothing" {
-  expect read("\u{feff}@\r\n # Sitting 12 @ noon\r\n@\r\n").heads.map(head => head.at)
-    == [at(1, 1), at(3, 1)]
+  note = each("# Sitting 12 @ noon", " # Sitting 12", "#12")
+  expect read("\u{feff}@\r\n{note}\r\n@\r\n").heads.map(head => head.at) == [at(1, 1), at(3, 1)]
+  expect read("\u{feff}# Sitting 12 @ noon\n@").heads == [Head { at: at(2, 1) }]
+}
+
+test "a note may only hold a head after # and an ordinary space in column 1" {
+  expect refusal("@\n # Sitting 12 @ noon").starts_with("line 2, column 2: this note holds a head")
+  expect refusal(each("#*", "#\t@", "#\u{a0}@")).starts_with("line 1, column 1: this note holds")
 }
 
 test "what can't be read for sure is refused, with its place" {
