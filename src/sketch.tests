@@ -132,3 +132,44 @@ test "every name is read whole, however long it is and whatever ends it" (
   expect names(text) == expected
   expect read(text).labels.all(label => not label.is_unknown())
 }
+
+table Joint | text: Str {
+  touching  | ""
+  spaced    | " "
+  no_break  | "\u{a0}"
+  hyphen    | "-"
+}
+
+table Part | text: Str {
+  dot      | "."
+  initial  | "J."
+  surname  | "Koné"
+}
+
+type Parts = List<(Part, Joint)> where it.size <= 4
+
+test "a name is refused just if it has two dots that touch or are a space apart, anywhere in it" (
+  before: Parts,
+  after: Parts,
+) {
+  parts = before + [(Part.surname, Joint.touching)] + after
+  var name = "", has_run = false
+  for index, (part, joint) in parts {
+    if index > 0 {
+      name.add(joint.text)
+      if part is :dot and joint is not :hyphen and parts[index - 1].0 is :dot | :initial {
+        has_run = true
+      }
+    }
+
+    name.add(part.text)
+  }
+
+  text = "@\n @{name}@"
+  shown = name.replace("\u{a0}", " ")
+  if has_run {
+    expect refusal(text) == "line 2, column 3: \"{shown}\" has a run of dots. Draw a leader with -"
+  } else {
+    expect names(text) == [shown]
+  }
+}
