@@ -23,6 +23,7 @@ pub type Mistake =
   | tab(Point)
   | stray(Point, Char)
   | not_a_name(Point, Text)
+  | dotted(Point, Text)
   | head_in_note(Point)
 
 pub fn Mistake.message(self) -> Text {
@@ -31,6 +32,7 @@ pub fn Mistake.message(self) -> Text {
     :tab(at) => "{at.describe()}: a tab has no fixed width. Use spaces"
     :stray(at, c) => "{at.describe()}: {describe_char(c)} has no meaning in a sketch"
     :not_a_name(at, text) => "{at.describe()}: \"{text}\" isn't a name. Write ? if it's unknown"
+    :dotted(at, text) => "{at.describe()}: \"{text}\" has a run of dots. Draw a leader with -"
     :head_in_note(at) =>
       "{at.describe()}: this note holds a head. Remove the #, or start the line with \"# \""
   }
@@ -116,6 +118,7 @@ fn read_label(chars: [Char], at: Point, width: Int) -> Label {
     fail Mistake.not_a_name(at, label.text)
   }
 
+  if label.text.contains("..") or label.text.contains(". .") { fail Mistake.dotted(at, label.text) }
   label
 }
 

@@ -52,6 +52,7 @@ test "what can't be read for sure is refused, with its place" {
   expect refusal("@ A\u{1b}") == "line 1, column 4: U+001B has no meaning in a sketch"
   expect refusal("@ \u{1160}").contains("isn't a name")  // This letter takes no space.
   expect refusal("@ ...") == "line 1, column 3: \"...\" isn't a name. Write ? if it's unknown"
+  expect refusal(each("@ . .", "?...@")).contains("isn't a name")
 }
 
 table Piece | text: Str {
