@@ -167,6 +167,16 @@ test "a dotted leader is refused, but initials and harmless notes aren't" with s
   })
 }
 
+test "a right-to-left name that's pasted from a caption is read" with scenarios {
+  with_tool(() => {
+    (aisha, ali) = ("عائشة", "علي")
+    expect run_command("", input: "@ {aisha}\u{200e}      @ {ali}\u{200e}\n") == CommandResult {
+      stdout: "Left to right: {aisha}\u{200e}, {ali}\u{200e}.\n\nKey\n\n  1            2\n\n"
+        + "1  {aisha}\n2  {ali}\n",
+    }
+  })
+}
+
 test "options crop and mirror the print" with scenarios {
   with_tool(() => {
     expect run_command("pair --mirror").stdout.starts_with("Left to right: Ba, Sy.\n")
