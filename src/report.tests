@@ -229,6 +229,12 @@ test "just each @ that's right below another and in a row is queried, last, what
   expect queries[2..] == expected
 }
 
+test "a name that's pasted from a caption gives the same caption" {
+  name = each("Awa Traoré", "عائشة", "ߊߥߊ ߕߙߊߥߙߋ", "שרה", "علي Sy", "ꔀ")
+  first = make("@ {name}", View {})
+  expect make("@ {names_in_caption(first.text)[0]}", View {}) == first
+}
+
 test "a damaged sketch is captioned or refused, and never crashes" (position: u16, new_char: Char) {
   var chars = "{family}\n      |\n Ba --+ /\n       @".char_list()
   chars[Int(position) % chars.size] = new_char
