@@ -8,9 +8,6 @@
   which. They're taken as one row, unless one head is right in front of the other.
 - **Should rows that are typed too close be queried?** SPEC.md only asks for queries about names, so
   they aren't. Outside the limits in README.md, a caption can have the wrong rows and exit with 0.
-- **Will sketches be typed in N'Ko or Arabic?** Columns are counted in the order typed. An editor
-  that reorders right-to-left text shows two such names on one line in each other's places, and the
-  caption wouldn't match the screen. The left-to-right mark that would stop this is refused.
 - **Should a query stop the caption?** Here it doesn't. The caption is printed without the doubtful
   name, and the exit code says that it isn't final.
 
@@ -28,7 +25,7 @@
 - A name may have letters, digits, single spaces or hyphens, quotes, brackets and `. , ? &`. Any
   other character that isn't a mark of the sketch is refused, with its line and column.
 - Dots with no letter or digit, as in `...` or `?...`, are refused as not being a name.
-- Columns are counted by width on screen, in the order typed, even for right-to-left scripts.
+- Columns are counted by width on screen.
 - Only an ordinary space after `#` lets a note hold a head, and not a tab or a no-break space. In
   the place of a note that's refused, a tab before the `#` counts as one column.
 - A leader may stop short by two columns, or by a line and a column. It leads to whatever is nearest

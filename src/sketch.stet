@@ -48,11 +48,13 @@ pub fn Label.is_unknown(self) -> Bool { @text.bytes.all(byte => byte is '?' | ' 
 pub fn read(text: Str) -> Sketch {
   // No head is dropped, except on a line that begins with "# ".
   claim if succeeds {
-    result.heads.size == text.lines().sum(line => heads_on(line))
+    result.heads.size == text.replace("\u{200e}", "").lines().sum(line => heads_on(line))
   }
 
+  // A name that's pasted from a caption may bring a left-to-right mark with it.
+  plain = text.replace("\u{200e}", "")
   var sketch = Sketch {}
-  for index, line in text.lines() {
+  for index, line in plain.lines() {
     chars = line.char_list()
     unindented = line.trim_start()
     if not unindented.starts_with("#") {
