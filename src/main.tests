@@ -177,6 +177,25 @@ test "a right-to-left name that's pasted from a caption is read" with scenarios 
   })
 }
 
+test "a name that's partly known is printed" with scenarios {
+  with_tool(() => {
+    expect run_command("", input: "@ ? Traoré     @ Awa ?     @ ?\n") == CommandResult {
+      stdout: """
+        Left to right: ? Traoré, Awa ?, [unidentified].
+
+        Key
+
+          1              2           3
+
+        1  ? Traoré
+        2  Awa ?
+        3  [unidentified]
+
+        """,
+    }
+  })
+}
+
 test "options crop and mirror the print" with scenarios {
   with_tool(() => {
     expect run_command("pair --mirror").stdout.starts_with("Left to right: Ba, Sy.\n")

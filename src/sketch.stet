@@ -43,7 +43,12 @@ fn describe_char(c: Char) -> Text {
 }
 
 // A label of question marks says that the name isn't known.
-pub fn Label.is_unknown(self) -> Bool { @text.bytes.all(byte => byte is '?' | ' ' | '-') }
+pub fn Label.is_unknown(self) -> Bool {
+  // So a name with a letter or a digit in it is never lost as unknown.
+  claim result == every byte in @text.bytes { "? -".has(byte) }
+
+  @text.bytes.all(byte => byte is '?' | ' ' | '-')
+}
 
 pub fn read(text: Str) -> Sketch {
   // No head is dropped, except on a line that begins with "# ".
