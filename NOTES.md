@@ -1,15 +1,7 @@
 # Notes
 
 ## Open questions
-- **What do the studio's sketches look like?** SPEC.md gives no format, so README.md defines one.
-  A head is `@` and not `O`, because an `O` that touched a name would be read as a letter, and its
-  person would vanish from the caption.
-- **Are heads on neighboring lines one uneven row, or two staggered rows?** A sketch can't show
-  which. They're taken as one row, unless one head is right in front of the other.
-- **Should rows that are typed too close be queried?** SPEC.md only asks for queries about names, so
-  they aren't. Outside the limits in README.md, a caption can have the wrong rows and exit with 0.
-- **Should a query stop the caption?** Here it doesn't. The caption is printed without the doubtful
-  name, and the exit code says that it isn't final.
+None.
 
 ## Rules that must always hold
 1. Everyone inside the print is in the caption and the key exactly once, and nobody else is.
