@@ -18,9 +18,11 @@ pub fn find_doubtful(heads: [Head], sketched_rows: [Row]) -> List<Point> {
     invariant doubtful
       == heads[..index].filter(done => is_in_doubt(done, heads, sketched_rows)).map(done => done.at)
 
+    // The two sets say the same as the lists that they were made from.
     prove in_rows.has(head.at) == any row in sketched_rows { row.has(head.at) }
     prove (any other: Point { unheld.has(other) and is_right_below(head.at, other) })
       == any upper in heads { not upper.is_held and is_right_below(head.at, upper.at) }
+
     if not head.is_held and in_rows.has(head.at) and is_below_any(head.at, unheld) {
       doubtful.push(head.at)
     }

@@ -58,8 +58,12 @@ pub fn read(text: Str) -> Sketch {
 
   // A name that's pasted from a caption may bring a left-to-right mark with it.
   plain = text.replace("\u{200e}", "")
+  lines = plain.lines()
   var sketch = Sketch {}
-  for index, line in plain.lines() {
+  for index, line in lines {
+    // Every head on the lines so far has been read.
+    invariant sketch.heads.size == lines[..index].sum(done => heads_on(done))
+
     chars = line.char_list()
     unindented = line.trim_start()
     if not unindented.starts_with("#") {
@@ -85,8 +89,6 @@ fn Sketch.add_line(edit self, line: Int, chars: [Char]) {
 
   var index = 0, column = 1
   while index < chars.size {
-    invariant @heads.size == old @heads.size + count_heads(chars[..index])
-
     at = Point { line, column }
     first = chars[index]
     size = if is_name_char(first) { name_size(chars[index..]) } else { 1 }
