@@ -10,8 +10,13 @@ None.
 4. A name that's equally close to two heads is queried, and is given to neither.
 5. No name is lost in silence: each one is either given to a head or queried.
 6. Cropping or mirroring a print never changes who has which name.
-7. An `@` that's right below another is never put in a row of the sketch without a query.
+7. An `@` that's right below another is never put in a row of the sketch without a query, unless a
+   row line puts it there.
 8. No head is dropped in silence, except on a line that begins with "# ".
+9. Everyone in the print who's on a row line is in that row, and nobody else is.
+10. Adding the output of `--rows` below a sketch with no row lines changes neither its caption nor
+    its key.
+11. A row line never names a head, or settles a doubtful name.
 
 ## Other rules
 - A name may have letters, digits, single spaces or hyphens, quotes, brackets and `. , ? &`. Any
@@ -26,17 +31,30 @@ None.
 - A tie isn't settled by the other head having a name, or by its being cropped away.
 - A head with two names gets neither, and they're queried. `?` counts as a name here.
 - Queries cover the whole sketch, whatever the crop.
-- A row steps by one line between neighbors, or by two along a slope that also has a step of one.
+- A found row steps by one line between neighbors, or by two along a slope that also has a step of one.
   Heads at 45 degrees or steeper are never neighbors.
-- These are between rows: a lone head, a head halfway between two rows, a few who are scattered
-  between two much longer rows, and a few who are each on the line just below a sitter's head.
-- A row that's higher than another wherever they overlap is listed before it. Otherwise rows go by
-  their average distance from the longest one.
+- Where rows are found, these are between them: a lone head, a head halfway between two rows, a few
+  who are scattered between two much longer rows, and a few who are each on the line just below a
+  sitter's head.
+- A found row that's higher than another wherever they overlap is listed before it. Otherwise found
+  rows go by their average distance from the longest one.
+- On a row line, a name has to match in case and in how its accents are encoded. Any kind of space
+  counts as an ordinary one, but a tab is refused. `?` is nobody's name. A place is two numbers in
+  the digits 0 to 9, with no space beside the slash.
+- A row line's tag is all that comes before its first colon, so a colon with no tag is refused.
+- A refusal gives just one fault, even if the row lines have several.
+- Heads of a stated row that share a column are listed, and counted "from left", upper before lower.
+  The sentence says so, as it does for people between rows.
+- A tag that opens a sentence takes its capital on its first letter or digit, past any quote or
+  bracket. So `(seated)` gives "(Seated)", and `2nd year` is unchanged.
+- `--rows` prints nothing for a sketch that has only `*` heads, since it has no rows. It's refused
+  with any `--columns` or `--lines`, even a range that keeps everyone.
 - Someone between rows is described by the nearest person in a row of the print, and by that
   person's place too if their name is missing or shared.
-- Rows are found before the crop, and titled after it. If the print shows nobody from any row, those
-  that it does show are grouped afresh, held children included. That adds no query.
+- Rows are found or stated before the crop, and titled after it. If the print shows nobody from any
+  row, those that it does show are grouped afresh, held children included. That adds no query, and
+  those rows have no tags.
 - The key numbers the rows from the back, and then those between rows, as the caption lists them.
 - A sentence separates its names by semicolons if one of them has a comma.
-- In the caption, a name in a right-to-left script is followed by an invisible left-to-right mark,
-  so that it stays on its side.
+- In the caption and the output of `--rows`, a name or a tag in a right-to-left script is followed
+  by an invisible left-to-right mark, so that it stays on its side.
