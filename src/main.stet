@@ -4,6 +4,7 @@ import io
 import system
 import ./report
 import ./sketch
+import ./stated
 import ./view { Span, View }
 
 const exit_queried = 1
@@ -41,6 +42,7 @@ fn main() -> u8 {
   made = report.make(typed, view) catch e {
     return match e {
       sketch.Mistake(mistake) => stop(exit_bad_input, mistake.message())
+      stated.BadEntry(entry) => stop(exit_bad_input, entry.message())
       report.EmptyPrint(_) => stop(exit_bad_input, "the crop leaves nobody in the print")
     }
   }

@@ -213,3 +213,14 @@ test "a reader that goes away ends the tool with 141" with scenarios {
     expect process.wait_for_exit(1m) == 141
   })
 }
+
+test "a row line that doesn't single out a head is refused" with scenarios {
+  with_tool(() => {
+    expect run_command("", input: "@ Ba      @ Awa     @ Ba\n= Ba; Awa; 1/21\n")
+      == refused("line 2: \"Ba\" is the name of several heads. Give a place as line/column")
+    expect run_command(
+      "",
+      input: "@ Sy      @ Awa\n\n\n@ Ly      @ Ami\n= Sy; Awa\n= Ly; Ami; 1/11\n",
+    ) == refused("line 6: \"1/11\" is a head that's already listed")
+  })
+}

@@ -6,25 +6,36 @@ import ./lineup
 import ./naming { Person }
 import ./rows { Row }
 import ./sections { Section }
-import ./sketch
+import ./sketch { Sketch }
+import ./stated
 import ./view { View }
 
 pub data Report { text: Text, queries: List<Text> }
 
 pub type EmptyPrint {}
 
+// What the whole sketch says, whatever the print shows. The rows are from the back.
+data Survey { people: List<Person>, rows: List<Row>, queries: List<Text> }
+
 // Names are attached before the crop, so that cutting off one of two heads can't settle a tie.
 pub fn make(typed: Str, view: View) -> Report {
-  drawn = sketch.read(typed)
-  named = naming.attach(drawn)
-  sketched_rows = lineup.rows_in_sketch(drawn.heads)
-  parts = lay_out(named.people, sketched_rows, view)
+  whole = survey(sketch.read(typed))
+  parts = lay_out(whole.people, whole.rows, view)
   if parts.is_empty() { fail EmptyPrint {} }
-  Report {
-    text: "{caption.write(parts)}\n{key.write(parts)}",
-    queries: named.queries.map(query => query.message())
-      + laps.find_doubtful(drawn.heads, sketched_rows).map(at => laps.query(at)),
+  Report { text: "{caption.write(parts)}\n{key.write(parts)}", queries: whole.queries }
+}
+
+fn survey(drawn: Sketch) -> Survey {
+  named = naming.attach(drawn)
+  about_names = named.queries.map(query => query.message())
+  if drawn.row_lines.is_empty() {
+    found = lineup.rows_in_sketch(drawn.heads)
+    about_laps = laps.find_doubtful(drawn.heads, found).map(at => laps.query(at))
+    return Survey { people: named.people, rows: found, queries: about_names + about_laps }
   }
+
+  stated_rows = stated.resolve(drawn.row_lines, named.people)
+  Survey { people: named.people, rows: stated_rows.map(row => row.heads), queries: about_names }
 }
 
 // Returns what the caption and the key have to say, before it's put into words.

@@ -1,4 +1,4 @@
-// Reads a typed sketch into its heads, its names and the strokes of its leader lines.
+// Reads a typed sketch into its heads, its names, the strokes of its leaders and its row lines.
 import unicode
 import ./geometry { Point }
 
@@ -15,8 +15,19 @@ pub type Shape = level | upright | rising | falling | corner
 // One character of a leader line.
 pub data Stroke { at: Point, shape: Shape }
 
+// A line that states a row, as in "= Sy; 2/21".
+pub data RowLine { line: Int, entries: List<Entry> }
+
+// One person on a row line. The text is taken for a name unless it's a place.
+pub data Entry { text: Text, place: Point? }
+
 // Each list is in reading order.
-pub data Sketch { heads: List<Head> = [], labels: List<Label> = [], strokes: List<Stroke> = [] }
+pub data Sketch {
+  heads: List<Head> = [],
+  labels: List<Label> = [],
+  strokes: List<Stroke> = [],
+  row_lines: List<RowLine> = [],
+}
 
 pub type Mistake =
   | no_heads
@@ -25,6 +36,8 @@ pub type Mistake =
   | not_a_name(Point, Text)
   | dotted(Point, Text)
   | head_in_note(Point)
+  | head_in_row_line(line: Int, Text)
+  | empty_row(line: Int)
 
 pub fn Mistake.message(self) -> Text {
   match self {
@@ -35,6 +48,9 @@ pub fn Mistake.message(self) -> Text {
     :dotted(at, text) => "{at.describe()}: \"{text}\" has a run of dots. Draw a leader with -"
     :head_in_note(at) =>
       "{at.describe()}: this note holds a head. Remove the #, or start the line with \"# \""
+    :head_in_row_line(line, text) =>
+      "line {line}: \"{text}\" holds a head, but a row line is no part of the drawing"
+    :empty_row(line) => "line {line}: this row has nobody in it"
   }
 }
 
@@ -66,9 +82,11 @@ pub fn read(text: Str) -> Sketch {
 
     chars = line.char_list()
     unindented = line.trim_start()
-    if not unindented.starts_with("#") {
+    if line.starts_with("=") {
+      sketch.row_lines.push(read_row_line(index + 1, line))
+    } else if not unindented.starts_with("#") {
       sketch.add_line(index + 1, chars)
-    } else if not line.starts_with("# ") and chars.any(c => c is '@' | '*') {
+    } else if not line.starts_with("# ") and has_head(chars) {
       // This may be a row that begins with its number, as in "#3 @".
       fail Mistake.head_in_note(Point { line: index + 1, column: line.size - unindented.size + 1 })
     }
@@ -116,12 +134,39 @@ fn Sketch.add_line(edit self, line: Int, chars: [Char]) {
   }
 }
 
-fn read_label(chars: [Char], at: Point, width: Int) -> Label {
+fn read_row_line(line: Int, typed: Str) -> RowLine {
+  claim if succeeds { count_heads(typed.char_list()) == 0 }
+
+  chars = typed.char_list()
+  list = with_plain_spaces(chars[1..])
+  entries = list.split(';').map(part => part.trim_chars(" ")).filter(text => not text.is_empty())
+  if has_head(chars) {
+    culprit = entries.first_where(text => has_head(text.char_list())) else panic("one has it")
+    fail Mistake.head_in_row_line(line, culprit)
+  }
+
+  if entries.is_empty() { fail Mistake.empty_row(line) }
+  RowLine { line, entries: entries.map(text => Entry { text, place: read_place(text) }) }
+}
+
+fn has_head(chars: [Char]) -> Bool { chars.any(c => c is '@' | '*') }
+
+fn read_place(text: Str) -> Point? {
+  (line, some(column)) = text.cut('/') else return none
+  Point { line: try Int.of(try line.to_u64()), column: try Int.of(try column.to_u64()) }
+}
+
+fn with_plain_spaces(chars: [Char]) -> Text {
   var text = ""
   for c in chars {
     text.push_char(if is_blank(c) { ' ' } else { c })
   }
 
+  text
+}
+
+fn read_label(chars: [Char], at: Point, width: Int) -> Label {
+  text = with_plain_spaces(chars)
   label = Label { text, at, width: Width.of(width) else fail Mistake.not_a_name(at, text) }
   if not label.is_unknown() and not chars.any(c => unicode.is_letter(c) or unicode.is_digit(c)) {
     fail Mistake.not_a_name(at, label.text)

@@ -206,3 +206,26 @@ test "every other direction mark is refused" {
   expect refusal("@ Sy{mark}")
     == "line 1, column 5: U+{code.hex(4).upper_ascii()} has no meaning in a sketch"
 }
+
+test "a row line counts as a line, but is no part of the drawing" {
+  expect read("\u{feff}=Marie-Ange\u{a0}Sy ;; \u{a0}2/01;\r\n@") == Sketch {
+    heads: [Head { at: at(2, 1) }],
+    row_lines: [
+      RowLine {
+        line: 1,
+        entries: [
+          Entry { text: "Marie-Ange Sy", place: none },
+          Entry { text: "2/01", place: at(2, 1) },
+        ],
+      },
+    ],
+  }
+}
+
+test "a row line begins in column 1, has someone in it, and holds no head" {
+  expect refusal("@\n = Sy") == "line 2, column 2: \"=\" has no meaning in a sketch"
+  expect refusal(each("@\n=", "@\n= ; ;")) == "line 2: this row has nobody in it"
+  entry = each("@", "* Ali", "Awa@")
+  expect refusal("@\n= Sy; {entry} ; Ba")
+    == "line 2: \"{entry}\" holds a head, but a row line is no part of the drawing"
+}

@@ -1,0 +1,68 @@
+// Works out who is in the rows that a sketch's row lines state.
+import ./geometry { Point }
+import ./naming { Person }
+import ./sketch { Entry, RowLine }
+
+// `line` is the row line's number. The heads are in the order in which they were typed.
+pub data StatedRow { line: Int, heads: List<Point> }
+
+pub data BadEntry { line: Int, text: Text, fault: Fault }
+
+pub table Fault | words: Str {
+  empty_place   | "is a place with no head"
+  unknown_name  | "is no head's name. Spell it as in the drawing, or give a place as line/column"
+  shared_name   | "is the name of several heads. Give a place as line/column"
+  held          | "is marked *, so it can't be in a row"
+  listed_twice  | "is a head that's already listed"
+}
+
+pub fn BadEntry.message(self) -> Text { "line {@line}: \"{@text}\" {@fault.words}" }
+
+// Everyone in the sketch, by each way in which a row line can refer to them.
+type Directory { by_place: Map<Point, List<Person>>, by_name: Map<Text?, List<Person>> }
+
+// `people` already have their names, so a row line can't name a head or settle a doubt.
+pub fn resolve(row_lines: [RowLine], people: [Person]) -> List<StatedRow> {
+  directory = Directory.of(people)
+  var stated = List<StatedRow>(), listed = Set<Point>()
+  for row_line in row_lines {
+    line = row_line.line
+    var heads = List<Point>()
+    for entry in row_line.entries {
+      head = sole_head(entry, directory.look_up(entry)) catch fault {
+        fail BadEntry { line, text: entry.text, fault }
+      }
+
+      if not listed.add(head) {
+        fail BadEntry { line, text: entry.text, fault: :listed_twice }
+      }
+
+      heads.push(head)
+    }
+
+    stated.push(StatedRow { line, heads })
+  }
+
+  stated
+}
+
+fn sole_head(entry: Entry, matches: [Person]) -> Point {
+  match matches {
+    [] => fail if entry.place is none { Fault.unknown_name } else { Fault.empty_place }
+    [person] => if person.head.is_held { fail Fault.held } else { person.head.at }
+    else => fail Fault.shared_name
+  }
+}
+
+fn Directory.of(people: [Person]) -> Directory {
+  Directory {
+    by_place: people.group_by(person => person.head.at),
+    by_name: people.group_by(person => name_of(person)),
+  }
+}
+
+fn name_of(person: Person) -> Text? { person.name() }
+
+fn Directory.look_up(self, entry: Entry) -> List<Person> {
+  if entry.place is some(at) { @by_place.get(at) else [] } else { @by_name.get(entry.text) else [] }
+}

@@ -1,0 +1,175 @@
+// These tests type row lines below a drawing, and check what's printed.
+import random
+import ./canvas { Canvas, one_letter_name }
+import ./output
+import ./report
+import ./view { Span, View }
+
+fn caption_of(typed: Str) -> List<Text> { output.sentences(report.make(typed, View {}).text) }
+
+fn refusal(typed: Str) -> Text {
+  _ = report.make(typed, View {}) catch BadEntry(bad) { return bad.message() }
+  "accepted"
+}
+
+test "a stated row may have one person, or any shape" {
+  expect caption_of("@ Sy      @ Ba\n\n\n\n\n@ Ly      @ Bo\n= Ba\n= Bo; Ly; Sy")
+    == ["Back row: Ba.", "Front row, left to right, upper before lower: Sy, Ly, Bo."]
+}
+
+test "a name has to be spelled exactly, and be given to just one head" {
+  drawing = "@ Ba      @ BA      @ Sy      * Sy      @ ?      @ Koné"
+  expect caption_of("{drawing}\n= BA")[0] == "Pictured: BA."
+  name = each("ba", "Kone", "Kone\u{301}", "?", "[unidentified]", "1 / 1", "1/1/1", "Ba, BA")
+  expect refusal("{drawing}\n= {name}")
+    == "line 2: \"{name}\" is no head's name. Spell it as in the drawing, or give a place as "
+      + "line/column"
+  expect refusal("{drawing}\n= Sy")
+    == "line 2: \"Sy\" is the name of several heads. Give a place as line/column"
+}
+
+test "a row line doesn't settle a doubtful name" {
+  expect refusal("@ Awa @\n= Awa; 1/7").starts_with("line 2: \"Awa\" is no head's name")
+  expect refusal("Sy @ Ba\n= Sy").starts_with("line 2: \"Sy\" is no head's name")
+  made = report.make("@ Awa @\n= 1/1; 1/7", View {})
+  expect made == report.make("@ Awa @", View {}) and made.queries.size == 1
+}
+
+test "a place has to be a head's, and a head has to be an @ that's listed once" {
+  drawing = "@ Sy      * Ali"
+  place = each("1/2", "1/3", "2/1", "0/0")
+  expect refusal("{drawing}\n= {place}") == "line 2: \"{place}\" is a place with no head"
+  child = each("Ali", "1/11")
+  expect refusal("{drawing}\n= {child}")
+    == "line 2: \"{child}\" is marked *, so it can't be in a row"
+  expect refusal("{drawing}\n= Sy; 1/1") == "line 2: \"1/1\" is a head that's already listed"
+  expect refusal("{drawing}\n= Sy\n= Sy") == "line 3: \"Sy\" is a head that's already listed"
+}
+
+// The tests below draw a crowd of any shape, and put its people into rows at random.
+
+// `row` counts from the back, and is none for someone who's on no row line.
+data Sitter { at: Point, is_held: Bool, name: Text?, row: Int? }
+
+// The sitters are in reading order. `typed` has a line for each row, from `first_row_line` on.
+data Sitting { sitters: List<Sitter>, row_count: Int, first_row_line: Int, typed: Text }
+
+// Many heads are right below others, and some names are missing or shared.
+fn draw_sitters(edit rng: random.Rng) -> List<Sitter> {
+  var sitters = List<Sitter>()
+  (height, width) = (rng.between(1, 8), rng.between(1, 8))
+  for number in 1..=rng.between(1, 16) {
+    at = Point { line: rng.between(1, height), column: 4 * rng.between(1, width) }
+    if sitters.any(other => other.at == at) { continue }
+    name: Text? = match rng.below(6) {
+      0 => none
+      1 => one_letter_name(0)
+      else => one_letter_name(number)
+    }
+
+    sitters.push(Sitter { at, is_held: number > 1 and rng.chance(0.2), name, row: none })
+  }
+
+  sitters.sorted_by(sitter => (sitter.at.line, sitter.at.column))
+}
+
+fn type_drawing(sitters: [Sitter]) -> Text {
+  var canvas = Canvas {}
+  for sitter in sitters {
+    canvas.write(sitter.at, "{if sitter.is_held { "*" } else { "@" }}{sitter.name else ""}")
+  }
+
+  "{canvas.typed()}\n"
+}
+
+fn Sitter.place(self) -> Text { "{@at.line}/{@at.column}" }
+
+fn Sitter.name_or_place(self, sitters: [Sitter]) -> Text {
+  if sitters.count(other => other.name == @name) == 1 { @name else @place() } else { @place() }
+}
+
+fn draw_sitting(edit rng: random.Rng) -> Sitting {
+  var sitters = draw_sitters(edit rng), row_count = 0
+  var order = List.filled_by(sitters.size, index => index).filter(i => not sitters[i].is_held)
+  rng.shuffle(edit order)
+  var typed = type_drawing(sitters)
+  first_row_line = typed.lines().size + 1
+  for index in order {
+    if row_count > 0 and rng.chance(0.2) { continue }
+    if row_count == 0 or rng.chance(0.3) {
+      typed.add(if row_count == 0 { "=" } else { "\n=" })
+      row_count += 1
+    }
+
+    sitters[index].row = row_count - 1
+    sitter = sitters[index]
+    entry = if rng.chance(0.3) { sitter.place() } else { sitter.name_or_place(sitters) }
+    typed.add("{" ".repeat(rng.below(3))}{entry}{" ".repeat(rng.below(3))};")
+  }
+
+  Sitting { sitters, row_count, first_row_line, typed }
+}
+
+// The crop always keeps someone.
+fn draw_view(edit rng: random.Rng, sitters: [Sitter]) -> View {
+  is_mirrored = rng.chance(0.5)
+  if rng.chance(0.3) { return View { is_mirrored } }
+  kept = sitters[rng.below(sitters.size)].at
+  View {
+    columns: Span { first: rng.between(1, kept.column), last: rng.between(kept.column, 32) },
+    lines: Span { first: rng.between(1, kept.line), last: rng.between(kept.line, 8) },
+    is_mirrored,
+  }
+}
+
+fn Sitter.is_in(self, view: View) -> Bool {
+  view.columns.first <= @at.column <= (view.columns.last else @at.column)
+    and view.lines.first <= @at.line <= (view.lines.last else @at.line)
+}
+
+fn Sitter.seen_column(self, view: View) -> Int {
+  if view.is_mirrored { -@at.column } else { @at.column }
+}
+
+// Returns each place in the key, with who has it. The plan says which head each number is.
+fn read_key(printed: Str, shown: [Sitter], view: View) -> List<(Text, List<Sitter>)> {
+  as_seen = shown.sorted_by(sitter => (sitter.at.line, sitter.seen_column(view)))
+  numbers = output.numbers_in_plan(printed)
+  output.entries_in_key(printed)
+    .chunks_by(entry => entry.place)
+    .map(
+      entries => (
+        entries[0].place,
+        entries.map(entry => as_seen[numbers.find(entry.number) else panic("it's in the plan")]),
+      )
+    )
+}
+
+fn is_description(place: Str) -> Bool {
+  ["in front", "behind", "to the"].any(side => place.starts_with(side))
+}
+
+test "everyone in the print who's on a row line is in that row, and nobody else is" (seed: u64) {
+  var rng = random.new(seed)
+  sitting = draw_sitting(edit rng)
+  view = draw_view(edit rng, sitting.sitters)
+  printed = report.make(sitting.typed, view).text
+  shown = sitting.sitters.filter(sitter => sitter.is_in(view))
+  from_left = shown.sorted_by(sitter => (sitter.seen_column(view), sitter.at.line))
+  expected = List
+    .filled_by(sitting.row_count, row => from_left.filter(sitter => sitter.row == row))
+    .filter(row => not row.is_empty())
+  if expected.is_empty() {
+    // They're grouped afresh, as they would be if the sketch had no rows at all.
+    all_held = type_drawing(sitting.sitters).replace("@", "*")
+    expect printed == report.make(all_held, view).text
+    return
+  }
+
+  groups = read_key(printed, shown, view)
+  expect groups.filter(((place, _)) => not is_description(place)).map(((_, row)) => row) == expected
+  expect output.names_in_caption(printed) == groups
+    .flat_map(((_, group)) => group)
+    .map(sitter => copy (sitter.name else "[unidentified]"))
+  expect output.names_in_caption(printed).size == shown.size
+}
