@@ -224,3 +224,31 @@ test "a row line that doesn't single out a head is refused" with scenarios {
     ) == refused("line 6: \"1/11\" is a head that's already listed")
   })
 }
+
+test "a row that's stated out of order is kept there, and queried" with scenarios {
+  with_tool(() => {
+    expect run_command("", input: "@ Awa     @ Ami\n\n\n@ Sy      @ Ly\n= Sy; Ly\n= Awa; Ami\n")
+      == CommandResult {
+        exit_code: 1,
+        stdout: """
+          Back row, left to right: Sy, Ly.
+          Front row, left to right: Awa, Ami.
+
+          Key
+
+            3         4
+
+
+            1         2
+
+          1  Sy   back row
+          2  Ly   back row
+          3  Awa  front row
+          4  Ami  front row
+
+          """,
+        stderr: "query: the row on line 6 is drawn behind the one on line 5. State rows from the "
+          + "back.\n",
+      }
+  })
+}

@@ -35,7 +35,11 @@ fn survey(drawn: Sketch) -> Survey {
   }
 
   stated_rows = stated.resolve(drawn.row_lines, named.people)
-  Survey { people: named.people, rows: stated_rows.map(row => row.heads), queries: about_names }
+  Survey {
+    people: named.people,
+    rows: stated_rows.map(row => row.heads),
+    queries: about_names + stated.queries(drawn.heads, stated_rows),
+  }
 }
 
 // Returns what the caption and the key have to say, before it's put into words.

@@ -1,7 +1,7 @@
 // Works out who is in the rows that a sketch's row lines state.
 import ./geometry { Point }
 import ./naming { Person }
-import ./sketch { Entry, RowLine }
+import ./sketch { Entry, Head, RowLine }
 
 // `line` is the row line's number. The heads are in the order in which they were typed.
 pub data StatedRow { line: Int, heads: List<Point> }
@@ -65,4 +65,44 @@ fn name_of(person: Person) -> Text? { person.name() }
 
 fn Directory.look_up(self, entry: Entry) -> List<Person> {
   if entry.place is some(at) { @by_place.get(at) else [] } else { @by_name.get(entry.text) else [] }
+}
+
+pub fn queries(heads: [Head], stated: [StatedRow]) -> List<Text> {
+  about_heads = find_unlisted(heads, stated).map(
+    head => "the head at {head.at.describe()} is in no stated row. Add it to one, or mark it *."
+  )
+  about_order = find_out_of_order(stated).map(
+    index => "the row on line {stated[index].line} is drawn behind the one on line "
+      + "{stated[index - 1].line}. State rows from the back."
+  )
+
+  about_heads + about_order
+}
+
+fn find_unlisted(heads: [Head], stated: [StatedRow]) -> List<Head> {
+  listed = Set.of(stated.flat_map(row => row.heads))
+  heads.filter(head => not head.is_held and not listed.has(head.at))
+}
+
+// Returns the position of each row that's drawn behind the one that's stated just before it.
+fn find_out_of_order(stated: [StatedRow]) -> List<Int> {
+  var found = List<Int>()
+  for index in 1..stated.size {
+    if is_drawn_behind(stated[index], stated[index - 1]) { found.push(index) }
+  }
+
+  found
+}
+
+fn is_drawn_behind(row: StatedRow, other: StatedRow) -> Bool {
+  (top, bottom) = row.extent()
+  (other_top, other_bottom) = other.extent()
+  top < other_top and bottom < other_bottom
+}
+
+// Returns the lines of the row's top and bottom heads.
+fn StatedRow.extent(self) -> (Int, Int) {
+  lines = @heads.map(head => head.line)
+  (some(top), some(bottom)) = (lines.min(), lines.max()) else panic("a row has someone in it")
+  (top, bottom)
 }

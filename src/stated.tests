@@ -173,3 +173,33 @@ test "everyone in the print who's on a row line is in that row, and nobody else 
     .map(sitter => copy (sitter.name else "[unidentified]"))
   expect output.names_in_caption(printed).size == shown.size
 }
+
+test "just the unlisted heads and then the rows out of order are queried, last, whatever the print" (
+  seed: u64,
+) {
+  var rng = random.new(seed), expected = List<Text>()
+  sitting = draw_sitting(edit rng)
+  for sitter in sitting.sitters.filter(sitter => not sitter.is_held and sitter.row is none) {
+    expected.push(
+      "the head at line {sitter.at.line}, column {sitter.at.column} is in no stated row. Add it to "
+        + "one, or mark it *."
+    )
+  }
+
+  for row in 1..sitting.row_count {
+    // These are in reading order, so each runs from its top head to its bottom one.
+    own = sitting.sitters.filter(sitter => sitter.row == row).map(sitter => sitter.at.line)
+    before = sitting.sitters.filter(sitter => sitter.row == row - 1).map(sitter => sitter.at.line)
+    if own[0] < before[0] and own[own.size - 1] < before[before.size - 1] {
+      line = sitting.first_row_line + row
+      expected.push(
+        "the row on line {line} is drawn behind the one on line {line - 1}. State rows from the back."
+      )
+    }
+  }
+
+  // A far name makes another query.
+  view = draw_view(edit rng, sitting.sitters)
+  printed = report.make("{sitting.typed}\n\n\nSy", view).queries
+  expect printed[0].starts_with("\"Sy\"") and printed[1..] == expected
+}
