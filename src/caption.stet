@@ -1,4 +1,5 @@
 // Words the caption.
+import unicode
 import ./sections { Section }
 
 // Returns a sentence for each section, one to a line.
@@ -13,7 +14,15 @@ fn sentence(section: Section) -> Text {
   // A comma inside a name would read as one more person, and shift the names after it.
   names = section.figures.map(figure => figure.shown_name())
   list = names.join(if names.any(name => name.has(',')) { "; " } else { ", " })
-  "{opening[..1].upper_ascii()}{opening[1..]}: {list.trim_suffix(".")}.\n"
+  "{capitalized(opening)}: {list.trim_suffix(".")}.\n"
+}
+
+// A tag may be in any script, and may begin with a quote or a bracket.
+fn capitalized(opening: Str) -> Text {
+  (marks, words) =
+    unicode.split_prefix_where(opening, c => not (unicode.is_letter(c) or unicode.is_digit(c)))
+  first = words.char_list().first() else panic("an opening has a letter or a digit")
+  "{marks}{unicode.title_char(first)}{words[first.utf8_size()..]}"
 }
 
 // People between rows can be one above another.

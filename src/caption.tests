@@ -6,7 +6,8 @@ import ./view { View }
 
 fn caption(drawing: [Str]) -> List<Text> {
   drawn = sketch.read(drawing.join("\n"))
-  figures = lineup.arrange(naming.attach(drawn).people, lineup.rows_in_sketch(drawn.heads), View {})
+  found = lineup.untagged(lineup.rows_in_sketch(drawn.heads))
+  figures = lineup.arrange(naming.attach(drawn).people, found, View {})
   write(sections.divide(figures)).lines().map(line => "{line}")
 }
 

@@ -8,8 +8,11 @@ import ./view { View }
 const placeholder = "[unidentified]"
 
 // Someone in the print, where they're `at`. `row` is lower toward the back, and is none for someone
-// between rows.
-pub data Figure { person: Person, at: Point, row: Int? }
+// between rows. `tag` is their row's.
+pub data Figure { person: Person, at: Point, row: Int?, tag: Text? }
+
+// A row that's found or stated. Only a stated one can have a tag, and its heads are in any order.
+pub data TaggedRow { heads: List<Point>, tag: Text? = none }
 
 // Rows come from the whole sketch, so that a crop doesn't regroup people. A held child is in none.
 pub fn rows_in_sketch(heads: [Head]) -> List<rows.Row> {
@@ -17,7 +20,7 @@ pub fn rows_in_sketch(heads: [Head]) -> List<rows.Row> {
 }
 
 // Lists the rows from back to front, and then those between rows, each from left to right.
-pub fn arrange(people: [Person], sketched_rows: [rows.Row], view: View) -> List<Figure> {
+pub fn arrange(people: [Person], sketched_rows: [TaggedRow], view: View) -> List<Figure> {
   // Everyone inside the crop is listed once, with their own name or lack of one, and nobody else.
   claim every someone: Person {
     result.count(figure => figure.person == someone)
@@ -40,18 +43,20 @@ pub fn arrange(people: [Person], sketched_rows: [rows.Row], view: View) -> List<
   // Each figure is where the viewer sees that person.
   claim every figure in result { is_as_seen(figure, view) }
 
-  // The rows are those that were found, in the same order.
+  // The rows are those that were found or stated, in the same order and with the same tags.
   claim is_in_order(result)
   claim every figure in result {
     is_numbered_by(figure.person.head.at, figure.row, rows_in_print(people, sketched_rows, view))
+      and is_tagged_by(figure, rows_in_print(people, sketched_rows, view))
   }
 
-  row_of = number_rows(rows_in_print(people, sketched_rows, view))
+  printed_rows = rows_in_print(people, sketched_rows, view)
+  row_of = number_rows(printed_rows)
   shown = people.filter(person => view.shows(person.head.at))
-  figures = shown.map(person => Figure {
-    person,
-    at: view.project(person.head.at),
-    row: row_of.get(person.head.at),
+  figures = shown.map(person => {
+    row = row_of.get(person.head.at)
+    tag = if row is some(number) { printed_rows[number].tag } else { none }
+    Figure { person, at: view.project(person.head.at), row, tag }
   })
 
   figures.sorted_by(figure => (figure.row else Int.max_value(), figure.at.column, figure.at.line))
@@ -75,12 +80,17 @@ pub spec fn is_as_seen(figure: Figure, view: View) -> Bool {
     and figure.at.column == if view.is_mirrored { -sketched.column } else { sketched.column }
 }
 
-spec fn is_numbered_by(head: Point, row: Int?, found: [rows.Row]) -> Bool {
+spec fn is_numbered_by(head: Point, row: Int?, found: [TaggedRow]) -> Bool {
   if row is some(number) {
-    0 <= number < found.size and found[number].has(head)
+    0 <= number < found.size and found[number].heads.has(head)
   } else {
-    every other in found { not other.has(head) }
+    every other in found { not other.heads.has(head) }
   }
+}
+
+spec fn is_tagged_by(figure: Figure, found: [TaggedRow]) -> Bool {
+  number = figure.row else return figure.tag is none
+  0 <= number < found.size and figure.tag == found[number].tag
 }
 
 pub spec fn is_in_order(figures: [Figure]) -> Bool {
@@ -102,24 +112,24 @@ pub spec fn is_in_earlier_row(a: Figure, b: Figure) -> Bool {
 
 // If the print shows nobody from a row of the sketch, those that it does show have to make the
 // rows.
-fn rows_in_print(people: [Person], sketched_rows: [rows.Row], view: View) -> List<rows.Row> {
-  if sketched_rows.any(row => row.any(at => view.shows(at))) { return sketched_rows }
-  rows.find(people.map(person => person.head.at).filter(at => view.shows(at)))
+fn rows_in_print(people: [Person], sketched_rows: [TaggedRow], view: View) -> List<TaggedRow> {
+  if sketched_rows.any(row => row.heads.any(at => view.shows(at))) { return sketched_rows }
+  untagged(rows.find(people.map(person => person.head.at).filter(at => view.shows(at))))
 }
 
-fn number_rows(found: [rows.Row]) -> Map<Point, Int> {
+pub fn untagged(found: [rows.Row]) -> List<TaggedRow> { found.map(heads => TaggedRow { heads }) }
+
+fn number_rows(found: [TaggedRow]) -> Map<Point, Int> {
   claim every head: Point { is_numbered_by(head, result.get(head), found) }
 
   var row_of = Map<Point, Int>()
   for number, row in found {
-    for head in row { row_of[head] = number }
+    for head in row.heads { row_of[head] = number }
   }
 
   row_of
 }
 
-// Two names in Arabic or N'Ko script would swap sides on screen, unless a left-to-right mark comes
-// between them.
 pub fn Figure.shown_name(self) -> Text {
   claim if @person.label is some(label) and not label.is_unknown() {
     result == label.text or result == label.text + "\u{200e}"
@@ -127,7 +137,14 @@ pub fn Figure.shown_name(self) -> Text {
     result == "[unidentified]"
   }
 
-  name = @person.name() else return placeholder
+  as_printed(@person.name() else return placeholder)
+}
+
+// Two names in Arabic or N'Ko script would swap sides on screen, unless a left-to-right mark comes
+// between them.
+pub fn as_printed(name: Str) -> Text {
+  claim result == name or result == name + "\u{200e}"
+
   if name.char_list().any(c => is_right_to_left(c)) { "{name}\u{200e}" } else { name }
 }
 

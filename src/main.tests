@@ -252,3 +252,137 @@ test "a row that's stated out of order is kept there, and queried" with scenario
       }
   })
 }
+
+const curves = """
+  @ Sy                                    @ Ly
+            @ Awa     @ Ba      @
+  Nana @                                       @ Ami
+                 @ Ba      @ Sira    @ Bo
+                           * Ali
+
+  """
+
+test "stated rows replace those that would be found, and have their tags" with scenarios {
+  with_tool(() => {
+    row_lines = "= standing: Sy; Awa; 2/21; 2/31; Ly\n= seated: Ami; Nana; 4/16; Sira; Bo;\n"
+    expect run_command("", input: curves + row_lines) == CommandResult {
+      stdout: """
+        Back row, standing, left to right: Sy, Awa, Ba, [unidentified], Ly.
+        Front row, seated, left to right: Nana, Ba, Sira, Bo, Ami.
+        In front of Sira: Ali.
+
+        Key
+
+          1                                       5
+                    2         3         4
+               6                                       10
+                         7         8         9
+                                   11
+
+         1  Sy              back row, standing
+         2  Awa             back row, standing
+         3  Ba              back row, standing
+         4  [unidentified]  back row, standing
+         5  Ly              back row, standing
+         6  Nana            front row, seated
+         7  Ba              front row, seated
+         8  Sira            front row, seated
+         9  Bo              front row, seated
+        10  Ami             front row, seated
+        11  Ali             in front of Sira
+
+        """,
+    }
+  })
+}
+
+test "the tag of a print's only row stands alone" with scenarios {
+  with_tool(() => {
+    row_lines = "= Sy; Awa; 2/21; 2/31; Ly\n= élèves: Ami; Nana; 4/16; Sira; Bo;\n"
+    expect run_command("--lines 3- --mirror", input: curves + row_lines) == CommandResult {
+      stdout: """
+        Élèves, left to right: Ami, Bo, Sira, Ba, Nana.
+        In front of Sira: Ali.
+
+        Key
+
+          1                                       5
+                    2         3         4
+                              6
+
+        1  Ami   élèves
+        2  Bo    élèves
+        3  Sira  élèves
+        4  Ba    élèves
+        5  Nana  élèves
+        6  Ali   in front of Sira
+
+        """,
+    }
+  })
+}
+
+test "an @ that's in no stated row is between rows, and is queried for that alone" with scenarios {
+  with_tool(() => {
+    typed = """
+                  @ Awa       @ Ami
+      @ Sy    Ali @                       @ Ly
+      = seated: Sy; Awa; Ami; Ly
+
+      """
+    expect run_command("", input: typed) == CommandResult {
+      exit_code: 1,
+      stdout: """
+        Seated, left to right: Sy, Awa, Ami, Ly.
+        In front of Awa: Ali.
+
+        Key
+
+                      2           3
+          1           5                       4
+
+        1  Sy   seated
+        2  Awa  seated
+        3  Ami  seated
+        4  Ly   seated
+        5  Ali  in front of Awa
+
+        """,
+      stderr: "query: the head at line 2, column 13 is in no stated row. Add it to one, or mark it "
+        + "*.\n",
+    }
+  })
+}
+
+test "row lines may come first, and a tag is part of a description" with scenarios {
+  with_tool(() => {
+    typed = """
+      = Awa; Ami
+      = seated: Sy; 4/11
+      @ Awa     @ Ami
+      @ Sy      @
+                * Ali
+
+      """
+    expect run_command("", input: typed) == CommandResult {
+      stdout: """
+        Back row, left to right: Awa, Ami.
+        Front row, seated, left to right: Sy, [unidentified].
+        In front of the unidentified person (front row, seated, 2nd from left): Ali.
+
+        Key
+
+          1         2
+          3         4
+                    5
+
+        1  Awa             back row
+        2  Ami             back row
+        3  Sy              front row, seated
+        4  [unidentified]  front row, seated
+        5  Ali             in front of the unidentified person (front row, seated, 2nd from left)
+
+        """,
+    }
+  })
+}

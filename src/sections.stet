@@ -6,7 +6,8 @@ import ./geometry { Point, squared_distance }
 import ./lineup { Figure, is_in_earlier_row, is_in_order }
 import ./naming { Person }
 
-// `place` is as "back row" or "in front of Awa". It's none for a print's only row.
+// `place` is as "back row, seated" or "in front of Awa". It's none for a print's only row, unless
+// that has a tag.
 pub data Section { place: Text?, figures: List<Figure> }
 
 // Someone in a row, by whom others can be found. `place` is as "back row, 2nd from left".
@@ -71,14 +72,22 @@ pub spec fn are_from_the_back(sections: [Section]) -> Bool {
   }
 }
 
-// Of several rows, the first is called the back row, and the last is called the front row.
+// Of several rows, the first is called the back row, and the last is called the front row. Each has
+// its tag after that.
 pub spec fn are_titled(sections: [Section]) -> Bool {
   every i in 1..sections.size {
     if is_row(sections[i]) {
       is_last = i == sections.size - 1 or not is_row(sections[i + 1])
-      sections[0].place == "back row" and if is_last { sections[i].place == "front row" }
+      has_title(sections[0], "back row") and if is_last { has_title(sections[i], "front row") }
     }
   }
+}
+
+spec fn has_title(section: Section, title: [u8]) -> Bool {
+  first = section.figures.first() else return false
+  place = section.place else return false
+  tag = first.tag else return place == title
+  place == title + ", " + tag or place == title + ", " + tag + "\u{200e}"
 }
 
 spec fn is_row(section: Section) -> Bool {
@@ -134,7 +143,7 @@ fn row_sections(figures: [Figure]) -> List<Section> {
   claim everyone_in(result) == figures
   claim are_from_the_back(result)
   claim if result.size > 1 {
-    result[0].place == "back row" and result[result.size - 1].place == "front row"
+    has_title(result[0], "back row") and has_title(result[result.size - 1], "front row")
   }
 
   claim every someone: Figure {
@@ -147,9 +156,14 @@ fn row_sections(figures: [Figure]) -> List<Section> {
   for index, row in rows {
     invariant sections.map(section => section.figures) == rows[..index]
     invariant everyone_in(sections) == rows[..index].flat_map(run => run)
-    invariant every i, section in sections { section.place == row_title(i, rows.size) }
+    invariant every i, section in sections {
+      section.place == with_tag(row_title(i, rows.size), rows[i][0].tag)
+    }
 
-    sections.push(Section { place: row_title(index, rows.size), figures: row })
+    sections.push(Section {
+      place: with_tag(row_title(index, rows.size), row[0].tag),
+      figures: row,
+    })
   }
 
   prove every someone: Figure {
@@ -227,6 +241,11 @@ fn row_title(index: Int, row_count: Int) -> Text? {
   if index == 0 { return "back row" }
   if index == row_count - 1 { return "front row" }
   if row_count == 3 { "middle row" } else { "{ordinal(index + 1)} row from the back" }
+}
+
+fn with_tag(title: Text?, tag: Text?) -> Text? {
+  printed = lineup.as_printed(tag else return title)
+  if title is some(words) { "{words}, {printed}" } else { printed }
 }
 
 fn ordinal(number: Int) -> Text {

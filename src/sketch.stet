@@ -15,8 +15,8 @@ pub type Shape = level | upright | rising | falling | corner
 // One character of a leader line.
 pub data Stroke { at: Point, shape: Shape }
 
-// A line that states a row, as in "= Sy; 2/21".
-pub data RowLine { line: Int, entries: List<Entry> }
+// A line that states a row, as in "= seated: Sy; 2/21".
+pub data RowLine { line: Int, tag: Text?, entries: List<Entry> }
 
 // One person on a row line. The text is taken for a name unless it's a place.
 pub data Entry { text: Text, place: Point? }
@@ -37,6 +37,7 @@ pub type Mistake =
   | dotted(Point, Text)
   | head_in_note(Point)
   | head_in_row_line(line: Int, Text)
+  | bad_tag(line: Int, Text)
   | empty_row(line: Int)
 
 pub fn Mistake.message(self) -> Text {
@@ -50,6 +51,8 @@ pub fn Mistake.message(self) -> Text {
       "{at.describe()}: this note holds a head. Remove the #, or start the line with \"# \""
     :head_in_row_line(line, text) =>
       "line {line}: \"{text}\" holds a head, but a row line is no part of the drawing"
+    :bad_tag(line, text) =>
+      "line {line}: \"{text}\" isn't a tag. Spell it like a name, with a letter or a digit"
     :empty_row(line) => "line {line}: this row has nobody in it"
   }
 }
@@ -138,15 +141,26 @@ fn read_row_line(line: Int, typed: Str) -> RowLine {
   claim if succeeds { count_heads(typed.char_list()) == 0 }
 
   chars = typed.char_list()
-  list = with_plain_spaces(chars[1..])
+  body = with_plain_spaces(chars[1..])
+  (before, after) = body.cut(':')
+  list = after else before
   entries = list.split(';').map(part => part.trim_chars(" ")).filter(text => not text.is_empty())
+  tag = if after is none { none } else { read_tag(line, before.trim_chars(" ")) }
   if has_head(chars) {
-    culprit = entries.first_where(text => has_head(text.char_list())) else panic("one has it")
+    culprit = entries.first_where(text => has_head(text.char_list())) else panic("a tag has none")
     fail Mistake.head_in_row_line(line, culprit)
   }
 
   if entries.is_empty() { fail Mistake.empty_row(line) }
-  RowLine { line, entries: entries.map(text => Entry { text, place: read_place(text) }) }
+  RowLine { line, tag, entries: entries.map(text => Entry { text, place: read_place(text) }) }
+}
+
+// A tag is whatever the drawing would read as one whole name that's known.
+fn read_tag(line: Int, text: Str) -> Text {
+  var drawn = Sketch {}
+  drawn.add_line(line, text.char_list()) catch _ { fail Mistake.bad_tag(line, text) }
+  if drawn.labels is [label] and label.text == text and not label.is_unknown() { return text }
+  fail Mistake.bad_tag(line, text)
 }
 
 fn has_head(chars: [Char]) -> Bool { chars.any(c => c is '@' | '*') }

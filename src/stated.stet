@@ -4,7 +4,7 @@ import ./naming { Person }
 import ./sketch { Entry, Head, RowLine }
 
 // `line` is the row line's number. The heads are in the order in which they were typed.
-pub data StatedRow { line: Int, heads: List<Point> }
+pub data StatedRow { line: Int, tag: Text?, heads: List<Point> }
 
 pub data BadEntry { line: Int, text: Text, fault: Fault }
 
@@ -40,7 +40,7 @@ pub fn resolve(row_lines: [RowLine], people: [Person]) -> List<StatedRow> {
       heads.push(head)
     }
 
-    stated.push(StatedRow { line, heads })
+    stated.push(StatedRow { line, tag: row_line.tag, heads })
   }
 
   stated

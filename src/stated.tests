@@ -46,6 +46,27 @@ test "a place has to be a head's, and a head has to be an @ that's listed once" 
   expect refusal("{drawing}\n= Sy\n= Sy") == "line 3: \"Sy\" is a head that's already listed"
 }
 
+test "a row line has one colon at most" {
+  expect refusal("@ Sy\n= seated: left: Sy").starts_with("line 2: \"left: Sy\" is no head's name")
+}
+
+test "a tag takes a capital only where it opens the sentence" {
+  (tag, opening) = each(
+    ("élèves", "Élèves"),
+    ("«ɲɛ»", "«Ɲɛ»"),
+    ("2nd year", "2nd year"),
+    ("the PTA", "The PTA"),
+    ("ߛߌ", "ߛߌ\u{200e}"),
+  )
+  mark = if tag == "ߛߌ" { "\u{200e}" } else { "" }
+  expect caption_of("@\n* Ali\n= {tag}: 1/1") == [
+    "{opening}: [unidentified].",
+    "In front of the unidentified person ({tag}{mark}, 1st from left): Ali.",
+  ]
+  expect caption_of("@ Sy\n\n\n@ Ba\n= {tag}: Sy\n= Ba")
+    == ["Back row, {tag}{mark}: Sy.", "Front row: Ba."]
+}
+
 // The tests below draw a crowd of any shape, and put its people into rows at random.
 
 // `row` counts from the back, and is none for someone who's on no row line.
@@ -88,6 +109,10 @@ fn Sitter.name_or_place(self, sitters: [Sitter]) -> Text {
   if sitters.count(other => other.name == @name) == 1 { @name else @place() } else { @place() }
 }
 
+fn tag_of(row: Int) -> Text? {
+  if row % 3 == 1 { none } else { "tag{row}" }
+}
+
 fn draw_sitting(edit rng: random.Rng) -> Sitting {
   var sitters = draw_sitters(edit rng), row_count = 0
   var order = List.filled_by(sitters.size, index => index).filter(i => not sitters[i].is_held)
@@ -98,6 +123,7 @@ fn draw_sitting(edit rng: random.Rng) -> Sitting {
     if row_count > 0 and rng.chance(0.2) { continue }
     if row_count == 0 or rng.chance(0.3) {
       typed.add(if row_count == 0 { "=" } else { "\n=" })
+      if tag_of(row_count) is some(tag) { typed.add(" {tag}:") }
       row_count += 1
     }
 
@@ -149,6 +175,17 @@ fn is_description(place: Str) -> Bool {
   ["in front", "behind", "to the"].any(side => place.starts_with(side))
 }
 
+fn model_title(index: Int, count: Int) -> Text? {
+  if count == 1 { return none }
+  if index == count - 1 { return "front row" }
+  match index {
+    0 => "back row"
+    1 => if count == 3 { "middle row" } else { "2nd row from the back" }
+    2 => "3rd row from the back"
+    else => "{index + 1}th row from the back"
+  }
+}
+
 test "everyone in the print who's on a row line is in that row, and nobody else is" (seed: u64) {
   var rng = random.new(seed)
   sitting = draw_sitting(edit rng)
@@ -172,6 +209,14 @@ test "everyone in the print who's on a row line is in that row, and nobody else 
     .flat_map(((_, group)) => group)
     .map(sitter => copy (sitter.name else "[unidentified]"))
   expect output.names_in_caption(printed).size == shown.size
+
+  // Each row keeps its own tag, whichever title the crop leaves it with.
+  sentences = output.sentences(printed)
+  for index, row in expected {
+    tag = tag_of(row[0].row else panic("they're in a row"))
+    place = [model_title(index, expected.size), tag].filter_map(part => part).join(", ")
+    expect groups[index].0 == place and sentences[index].lower_ascii().starts_with(place)
+  }
 }
 
 test "just the unlisted heads and then the rows out of order are queried, last, whatever the print" (
