@@ -15,12 +15,18 @@ const exit_output_lost = 3
 //
 // In the sketch, @ is a head and * is a child who's held. Type each name beside its head, or join
 // the two with a line of - | / \ and +. With no SKETCH, it's read from standard input.
+//
+// To say who is in which row, add a line for each, from the back, as in "= seated: Sy; 4/16; Bo".
+// Give each person's name, or their head's line/column.
 data Options {
   file: cli.FileOrDash?,
   columns: Span?,  // crop to these columns of the sketch, as in 5-40, 5- or -40
   lines: Span?,    // crop to these lines of the sketch
   mirror: Bool,    // the print is flipped left to right
+  rows: Bool,      // print just the sketch's rows, as lines to correct and add to it
 }
+  where not rows or (columns is none and lines is none and not mirror),
+    "--rows can't be used with a crop or --mirror"
 
 Options is cli.Cli {
   file as "SKETCH", columns as "--columns RANGE", lines as "--lines RANGE"
@@ -39,7 +45,7 @@ fn main() -> u8 {
     is_mirrored: options.mirror,
   }
 
-  made = report.make(typed, view) catch e {
+  made = (if options.rows { report.draft_rows(typed) } else { report.make(typed, view) }) catch e {
     return match e {
       sketch.Mistake(mistake) => stop(exit_bad_input, mistake.message())
       stated.BadEntry(entry) => stop(exit_bad_input, entry.message())

@@ -386,3 +386,28 @@ test "row lines may come first, and a tag is part of a description" with scenari
     }
   })
 }
+
+test "--rows prints the rows as row lines, with the caption's queries" with scenarios {
+  with_tool(() => {
+    expect run_command("--rows", input: curves)
+      == CommandResult { stdout: "= Nana; Awa; 2/21; 2/31; Ly\n= 4/16; Sira; Bo; Ami\n" }
+
+    typed = "@ Sy @ Ba    @\n= seated : 1/6; 1/1"
+    expect run_command("--rows", input: typed) == CommandResult {
+      exit_code: 1,
+      stdout: "= seated: 1/1; Ba\n",
+      stderr: run_command("", input: typed).stderr,
+    }
+
+    expect run_command("--rows", input: "@\n=") == refused("line 2: this row has nobody in it")
+  })
+}
+
+test "--rows is refused with a crop or a mirror" with scenarios {
+  with_tool(() => {
+    for option in ["--mirror", "--columns 1-", "--lines 1-1"] {
+      expect run_command("pair --rows {option}")
+        == refused("--rows can't be used with a crop or --mirror (see --help)")
+    }
+  })
+}

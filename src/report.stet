@@ -24,6 +24,12 @@ pub fn make(typed: Str, view: View) -> Report {
   Report { text: "{caption.write(parts)}\n{key.write(parts)}", queries: whole.queries }
 }
 
+// Returns the sketch's rows as row lines, in place of the caption and the key.
+pub fn draft_rows(typed: Str) -> Report {
+  whole = survey(sketch.read(typed))
+  Report { text: stated.write(whole.rows, whole.people), queries: whole.queries }
+}
+
 fn survey(drawn: Sketch) -> Survey {
   named = naming.attach(drawn)
   about_names = named.queries.map(query => query.message())

@@ -1,5 +1,6 @@
-// Works out who is in the rows that a sketch's row lines state.
+// Works out who is in the rows that a sketch's row lines state, and writes rows as row lines.
 import ./geometry { Point }
+import ./lineup { TaggedRow }
 import ./naming { Person }
 import ./sketch { Entry, Head, RowLine }
 
@@ -105,4 +106,26 @@ fn StatedRow.extent(self) -> (Int, Int) {
   lines = @heads.map(head => head.line)
   (some(top), some(bottom)) = (lines.min(), lines.max()) else panic("a row has someone in it")
   (top, bottom)
+}
+
+// Returns a row line for each row, with its people in the caption's order.
+pub fn write(sketched_rows: [TaggedRow], people: [Person]) -> Text {
+  directory = Directory.of(people)
+  var text = ""
+  for row in sketched_rows {
+    tag = if row.tag is some(words) { "{lineup.as_printed(words)}: " } else { "" }
+    from_left = row.heads.sorted_by(head => (head.column, head.line))
+    text.add("= {tag}{from_left.map(head => directory.entry_for(head)).join("; ")}\n")
+  }
+
+  text
+}
+
+fn Directory.entry_for(self, head: Point) -> Text {
+  some([person]) = @by_place.get(head) else panic("a row is made of the sketch's heads")
+  if person.name() is some(name) and @by_name.get(name_of(person)) is some([_]) {
+    lineup.as_printed(name)
+  } else {
+    "{head.line}/{head.column}"
+  }
 }

@@ -67,6 +67,13 @@ test "a tag takes a capital only where it opens the sentence" {
     == ["Back row, {tag}{mark}: Sy.", "Front row: Ba."]
 }
 
+test "a draft has a name only if one head has it, and prints it as a caption does" {
+  expect report.draft_rows("@ Ba    @ BA    @ ?    @ ߛߌ    @ Sy, Jr.    @ Ly\n\n\n* Ly").text
+    == "= Ba; BA; 1/17; ߛߌ\u{200e}; Sy, Jr.; 1/45\n"
+  expect report.draft_rows("@ Sy\n= ߛߌ: Sy").text == "= ߛߌ\u{200e}: Sy\n"
+  expect report.draft_rows("* Sy    * Ba").text == ""
+}
+
 // The tests below draw a crowd of any shape, and put its people into rows at random.
 
 // `row` counts from the back, and is none for someone who's on no row line.
@@ -247,4 +254,68 @@ test "just the unlisted heads and then the rows out of order are queried, last, 
   view = draw_view(edit rng, sitting.sitters)
   printed = report.make("{sitting.typed}\n\n\nSy", view).queries
   expect printed[0].starts_with("\"Sy\"") and printed[1..] == expected
+}
+
+test "a draft of stated rows has the same rows and tags, in the caption's order" (seed: u64) {
+  var rng = random.new(seed), expected = ""
+  sitting = draw_sitting(edit rng)
+  for row in 0..sitting.row_count {
+    entries = sitting.sitters
+      .filter(sitter => sitter.row == row)
+      .sorted_by(sitter => sitter.at.column)
+      .map(sitter => sitter.name_or_place(sitting.sitters))
+    start = if tag_of(row) is some(tag) { "= {tag}: " } else { "= " }
+    expected.add("{start}{entries.join("; ")}\n")
+  }
+
+  expect report.draft_rows(sitting.typed)
+    == report.Report { text: expected, queries: report.make(sitting.typed, View {}).queries }
+}
+
+fn expect_draft_to_change_nothing(drawing: Str, view: View) {
+  made = report.make(drawing, view)
+  draft = report.draft_rows(drawing)
+  expect draft.queries == made.queries
+  expect report.make(drawing + draft.text, view).text == made.text
+}
+
+test "adding a sketch's draft below it changes neither the caption nor the key of any print" (
+  seed: u64,
+) {
+  var rng = random.new(seed)
+  sitters = draw_sitters(edit rng)
+  expect_draft_to_change_nothing(type_drawing(sitters), draw_view(edit rng, sitters))
+}
+
+const scraps: List<Text> = [
+  "@",
+  "   @ ",
+  "   @ ",
+  "   * ",
+  "\n",
+  "\r\n",
+  "\n\n\n",
+  "--",
+  "|",
+  "?",
+  "Sy",
+  "SY",
+  "2",
+  "2/1",
+  "Ba Jr. ",
+  "Sy, Awa",
+  "Awa\u{a0}Sy",
+  "Marie-Ange",
+  "ߛߌ",
+  "علي\u{200e}",
+  "王",
+  "Kei\u{308}ta",
+  "[unidentified]",
+  "\n# A note\n",
+]
+
+test "a draft reads back, however the names are spelled and whatever is in doubt" (seed: u64) {
+  var rng = random.new(seed), drawing = "@"
+  for _ in 0..rng.below(40) { drawing.add(scraps[rng.below(scraps.size)]) }
+  expect_draft_to_change_nothing("{drawing}\n", View {})
 }

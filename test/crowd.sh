@@ -24,3 +24,9 @@ awk 'BEGIN {
 "$PROGRAM" sketch --mirror > out
 sed -n 's/.*, left to right: //p' out | cmp - expected
 tail -n 1 out | grep -q '^10000  R100P1  *front row$'
+
+# The same crowd, with every row stated.
+"$PROGRAM" sketch --rows > rows
+test "$(grep -c '^= R[0-9]*P1; .*P100$' rows)" = 100
+cat sketch rows | "$PROGRAM" --mirror > stated
+cmp out stated
