@@ -50,13 +50,17 @@ pub fn arrange(people: [Person], sketched_rows: [TaggedRow], view: View) -> List
       and is_tagged_by(figure, rows_in_print(people, sketched_rows, view))
   }
 
+  // The sketch's rows hold unless the print shows nobody from any of them.
+  claim every figure in result { keeps_to(figure, sketched_rows, view) }
+
   printed_rows = rows_in_print(people, sketched_rows, view)
   row_of = number_rows(printed_rows)
   shown = people.filter(person => view.shows(person.head.at))
-  figures = shown.map(person => {
-    row = row_of.get(person.head.at)
-    tag = if row is some(number) { printed_rows[number].tag } else { none }
-    Figure { person, at: view.project(person.head.at), row, tag }
+  figures = shown.map(person => Figure {
+    person,
+    at: view.project(person.head.at),
+    row: row_of.get(person.head.at),
+    tag: tag_of(row_of.get(person.head.at), printed_rows),
   })
 
   figures.sorted_by(figure => (figure.row else Int.max_value(), figure.at.column, figure.at.line))
@@ -78,6 +82,16 @@ pub spec fn is_as_seen(figure: Figure, view: View) -> Bool {
   is_inside(sketched, view)
     and figure.at.line == sketched.line
     and figure.at.column == if view.is_mirrored { -sketched.column } else { sketched.column }
+}
+
+pub spec fn keeps_to(figure: Figure, sketched_rows: [TaggedRow], view: View) -> Bool {
+  shows_a_row = any row in sketched_rows {
+    any at in row.heads { is_inside(at, view) }
+  }
+
+  if not shows_a_row { return figure.tag is none }
+  is_numbered_by(figure.person.head.at, figure.row, sketched_rows)
+    and is_tagged_by(figure, sketched_rows)
 }
 
 spec fn is_numbered_by(head: Point, row: Int?, found: [TaggedRow]) -> Bool {
@@ -118,6 +132,8 @@ fn rows_in_print(people: [Person], sketched_rows: [TaggedRow], view: View) -> Li
 }
 
 pub fn untagged(found: [rows.Row]) -> List<TaggedRow> { found.map(heads => TaggedRow { heads }) }
+
+fn tag_of(row: Int?, found: [TaggedRow]) -> Text? { found[try row].tag }
 
 fn number_rows(found: [TaggedRow]) -> Map<Point, Int> {
   claim every head: Point { is_numbered_by(head, result.get(head), found) }

@@ -31,6 +31,20 @@ pub fn draft_rows(typed: Str) -> Report {
 }
 
 fn survey(drawn: Sketch) -> Survey {
+  // Row lines never name a head, or settle a doubtful name.
+  claim if succeeds { result.people == naming.attach(drawn).people }
+
+  // With any row line, the rows are just those stated, in that order, and nobody is in two.
+  claim if succeeds and drawn.row_lines.size > 0 {
+    result.rows.size == drawn.row_lines.size and every j, row in result.rows {
+      stated.are_listed_by(row.heads, drawn.row_lines[j], result.people)
+        and row.tag == drawn.row_lines[j].tag
+        and every i in 0..j {
+          every head in row.heads { not result.rows[i].heads.has(head) }
+        }
+    }
+  }
+
   named = naming.attach(drawn)
   about_names = named.queries.map(query => query.message())
   if drawn.row_lines.is_empty() {
@@ -77,6 +91,14 @@ fn lay_out(people: [Person], sketched_rows: [TaggedRow], view: View) -> List<Sec
           view,
         )
       }
+    }
+  }
+
+  // Everyone keeps their row and its tag, and nobody joins a row, unless all of them are cropped
+  // away.
+  claim every section in result {
+    every figure in section.figures {
+      lineup.keeps_to(figure, sketched_rows, view) and figure.row == section.figures[0].row
     }
   }
 

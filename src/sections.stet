@@ -84,10 +84,15 @@ pub spec fn are_titled(sections: [Section]) -> Bool {
 }
 
 spec fn has_title(section: Section, title: [u8]) -> Bool {
-  first = section.figures.first() else return false
-  place = section.place else return false
-  tag = first.tag else return place == title
-  place == title + ", " + tag or place == title + ", " + tag + "\u{200e}"
+  section.figures.size > 0
+    and section.place is some(place)
+    and is_title_and_tag(place, title, section.figures[0].tag)
+}
+
+spec fn is_title_and_tag(place: [u8], title: [u8], tag: Text?) -> Bool {
+  opaque
+  words = tag else return place == title
+  place == title + ", " + words or place == title + ", " + words + "\u{200e}"
 }
 
 spec fn is_row(section: Section) -> Bool {
@@ -157,7 +162,7 @@ fn row_sections(figures: [Figure]) -> List<Section> {
     invariant sections.map(section => section.figures) == rows[..index]
     invariant everyone_in(sections) == rows[..index].flat_map(run => run)
     invariant every i, section in sections {
-      section.place == with_tag(row_title(i, rows.size), rows[i][0].tag)
+      if row_title(i, rows.size) is some(title) { has_title(section, title) }
     }
 
     sections.push(Section {
@@ -244,6 +249,10 @@ fn row_title(index: Int, row_count: Int) -> Text? {
 }
 
 fn with_tag(title: Text?, tag: Text?) -> Text? {
+  claim if title is some(words) {
+    result is some(place) and is_title_and_tag(place, words, tag)
+  }
+
   printed = lineup.as_printed(tag else return title)
   if title is some(words) { "{words}, {printed}" } else { printed }
 }

@@ -24,12 +24,37 @@ type Directory { by_place: Map<Point, List<Person>>, by_name: Map<Text?, List<Pe
 
 // `people` already have their names, so a row line can't name a head or settle a doubt.
 pub fn resolve(row_lines: [RowLine], people: [Person]) -> List<StatedRow> {
+  // Each row has just the people on its line.
+  claim if succeeds {
+    result.size == row_lines.size
+      and every i, row in result { is_stated_by(row, row_lines[i], people) }
+  }
+
+  // Nobody is in two rows.
+  claim if succeeds { are_disjoint(result) }
+
   directory = Directory.of(people)
   var stated = List<StatedRow>(), listed = Set<Point>()
-  for row_line in row_lines {
+  for index, row_line in row_lines {
+    invariant stated.size == index and are_disjoint(stated)
+    invariant every i, row in stated { is_stated_by(row, row_lines[i], people) }
+    invariant every row in stated {
+      every head in row.heads { listed.has(head) }
+    }
+
     line = row_line.line
     var heads = List<Point>()
-    for entry in row_line.entries {
+    for rank, entry in row_line.entries {
+      invariant heads.size == rank
+      invariant every i, head in heads { singles_out(row_line.entries[i], head, people) }
+      invariant every row in stated {
+        every head in row.heads { listed.has(head) }
+      }
+
+      invariant every head in heads {
+        listed.has(head) and every row in stated { not row.heads.has(head) }
+      }
+
       head = sole_head(entry, directory.look_up(entry)) catch fault {
         fail BadEntry { line, text: entry.text, fault }
       }
@@ -45,6 +70,37 @@ pub fn resolve(row_lines: [RowLine], people: [Person]) -> List<StatedRow> {
   }
 
   stated
+}
+
+pub spec fn is_stated_by(row: StatedRow, row_line: RowLine, people: [Person]) -> Bool {
+  row.line == row_line.line
+    and row.tag == row_line.tag
+    and are_listed_by(row.heads, row_line, people)
+}
+
+pub spec fn are_listed_by(heads: [Point], row_line: RowLine, people: [Person]) -> Bool {
+  heads.size == row_line.entries.size
+    and every i, head in heads { singles_out(row_line.entries[i], head, people) }
+}
+
+// The entry fits just one person, who has this head and isn't held.
+spec fn singles_out(entry: Entry, head: Point, people: [Person]) -> Bool {
+  people.filter(person => fits(entry, person)) is [only]
+    and only.head.at == head
+    and not only.head.is_held
+}
+
+spec fn fits(entry: Entry, person: Person) -> Bool {
+  if entry.place is some(at) { return person.head.at == at }
+  person.label is some(label) and not label.is_unknown() and label.text == entry.text
+}
+
+spec fn are_disjoint(stated: [StatedRow]) -> Bool {
+  every j in 0..stated.size {
+    every i in 0..j {
+      every head in stated[j].heads { not stated[i].heads.has(head) }
+    }
+  }
 }
 
 fn sole_head(entry: Entry, matches: [Person]) -> Point {
@@ -81,12 +137,20 @@ pub fn queries(heads: [Head], stated: [StatedRow]) -> List<Text> {
 }
 
 fn find_unlisted(heads: [Head], stated: [StatedRow]) -> List<Head> {
+  claim result
+    == heads.filter(head => not head.is_held and every row in stated { not row.heads.has(head.at) })
+
   listed = Set.of(stated.flat_map(row => row.heads))
   heads.filter(head => not head.is_held and not listed.has(head.at))
 }
 
 // Returns the position of each row that's drawn behind the one that's stated just before it.
 fn find_out_of_order(stated: [StatedRow]) -> List<Int> {
+  claim every index: Int {
+    result.has(index)
+      == (1 <= index < stated.size and is_higher(stated[index].heads, stated[index - 1].heads))
+  }
+
   var found = List<Int>()
   for index in 1..stated.size {
     if is_drawn_behind(stated[index], stated[index - 1]) { found.push(index) }
@@ -95,7 +159,19 @@ fn find_out_of_order(stated: [StatedRow]) -> List<Int> {
   found
 }
 
+// One of these heads is higher than all of the others, and one of those is lower than all of these.
+spec fn is_higher(heads: [Point], others: [Point]) -> Bool {
+  (any top in heads {
+    every other in others { top.line < other.line }
+  })
+    and any bottom in others {
+      every head in heads { head.line < bottom.line }
+    }
+}
+
 fn is_drawn_behind(row: StatedRow, other: StatedRow) -> Bool {
+  claim result == is_higher(row.heads, other.heads)
+
   (top, bottom) = row.extent()
   (other_top, other_bottom) = other.extent()
   top < other_top and bottom < other_bottom
