@@ -36,11 +36,14 @@ pub fn resolve(row_lines: [RowLine], people: [Person]) -> List<StatedRow> {
   directory = Directory.of(people)
   var stated = List<StatedRow>(), listed = Set<Point>()
   for index, row_line in row_lines {
+    // The rows so far share nobody, and everyone in them is in `listed`.
     invariant stated.size == index and are_disjoint(stated)
-    invariant every i, row in stated { is_stated_by(row, row_lines[i], people) }
     invariant every row in stated {
       every head in row.heads { listed.has(head) }
     }
+
+    // Each of them is what its line says.
+    invariant every i, row in stated { is_stated_by(row, row_lines[i], people) }
 
     line = row_line.line
     var heads = List<Point>()
@@ -51,6 +54,7 @@ pub fn resolve(row_lines: [RowLine], people: [Person]) -> List<StatedRow> {
         every head in row.heads { listed.has(head) }
       }
 
+      // A head that's new to `listed` is in no earlier row.
       invariant every head in heads {
         listed.has(head) and every row in stated { not row.heads.has(head) }
       }
