@@ -17,6 +17,7 @@ None.
 10. Adding the output of `--rows` below a sketch with no row lines changes neither its caption nor
     its key.
 11. A row line never names a head, or settles a doubtful name.
+12. However a name is spelled on a row line, it's printed as the drawing spells it.
 
 ## Other rules
 - A name may have letters, digits, single spaces or hyphens, quotes, brackets and `. , ? &`. Any
@@ -38,9 +39,14 @@ None.
   sitter's head.
 - A found row that's higher than another wherever they overlap is listed before it. Otherwise found
   rows go by their average distance from the longest one.
-- On a row line, a name has to match in case and in how its accents are encoded. Any kind of space
-  counts as an ordinary one, but a tab is refused. `?` is nobody's name. A place is two numbers in
-  the digits 0 to 9, with no space beside the slash.
+- A name on a row line fits a head if it's that head's name apart from capitals and accents (U+0300
+  to U+036F). An exact spelling has no priority, so `Koné` is refused if another head is `KONE`.
+  `--rows` gives such heads by place, to keep rule 10.
+- Capitals follow Unicode's full case folding, in every language. So ß fits `SS` and `ss`, and the
+  Turkish ı fits neither `I` nor `i`. Marks other than accents have to match, but they too may be
+  typed as part of their letter or after it.
+- On a row line, any kind of space counts as an ordinary one, but a tab is refused. `?` is nobody's
+  name. A place is two numbers in the digits 0 to 9, with no space beside the slash.
 - A row line's tag is all that comes before its first colon, so a colon with no tag is refused.
 - A refusal gives just one fault, even if the row lines have several.
 - Heads of a stated row that share a column are listed, and counted "from left", upper before lower.
