@@ -3,6 +3,7 @@ import ./geometry { Point }
 import ./lineup { TaggedRow }
 import ./naming { Person }
 import ./sketch { Entry, Head, RowLine }
+import ./spelling
 
 // `line` is the row line's number. The heads are in the order in which they were typed.
 pub data StatedRow { line: Int, tag: Text?, heads: List<Point> }
@@ -20,7 +21,7 @@ pub table Fault | words: Str {
 pub fn BadEntry.message(self) -> Text { "line {@line}: \"{@text}\" {@fault.words}" }
 
 // Everyone in the sketch, by each way in which a row line can refer to them.
-type Directory { by_place: Map<Point, List<Person>>, by_name: Map<Text?, List<Person>> }
+type Directory { by_place: Map<Point, List<Person>>, by_key: Map<Text?, List<Person>> }
 
 // `people` already have their names, so a row line can't name a head or settle a doubt.
 pub fn resolve(row_lines: [RowLine], people: [Person]) -> List<StatedRow> {
@@ -96,7 +97,9 @@ spec fn singles_out(entry: Entry, head: Point, people: [Person]) -> Bool {
 
 spec fn fits(entry: Entry, person: Person) -> Bool {
   if entry.place is some(at) { return person.head.at == at }
-  person.label is some(label) and not label.is_unknown() and label.text == entry.text
+  person.label is some(label)
+    and not label.is_unknown()
+    and spelling.key(label.text) == spelling.key(entry.text)
 }
 
 spec fn are_disjoint(stated: [StatedRow]) -> Bool {
@@ -118,14 +121,15 @@ fn sole_head(entry: Entry, matches: [Person]) -> Point {
 fn Directory.of(people: [Person]) -> Directory {
   Directory {
     by_place: people.group_by(person => person.head.at),
-    by_name: people.group_by(person => name_of(person)),
+    by_key: people.group_by(person => key_of(person)),
   }
 }
 
-fn name_of(person: Person) -> Text? { person.name() }
+fn key_of(person: Person) -> Text? { spelling.key(try person.name()) }
 
 fn Directory.look_up(self, entry: Entry) -> List<Person> {
-  if entry.place is some(at) { @by_place.get(at) else [] } else { @by_name.get(entry.text) else [] }
+  if entry.place is some(at) { return @by_place.get(at) else [] }
+  @by_key.get(spelling.key(entry.text)) else []
 }
 
 pub fn queries(heads: [Head], stated: [StatedRow]) -> List<Text> {
@@ -201,9 +205,10 @@ pub fn write(sketched_rows: [TaggedRow], people: [Person]) -> Text {
   text
 }
 
+// A name that would fit another head too is left out, since it would be refused on a row line.
 fn Directory.entry_for(self, head: Point) -> Text {
   some([person]) = @by_place.get(head) else panic("a row is made of the sketch's heads")
-  if person.name() is some(name) and @by_name.get(name_of(person)) is some([_]) {
+  if person.name() is some(name) and @by_key.get(key_of(person)) is some([_]) {
     lineup.as_printed(name)
   } else {
     "{head.line}/{head.column}"

@@ -17,15 +17,25 @@ test "a stated row may have one person, or any shape" {
     == ["Back row: Ba.", "Front row, left to right, upper before lower: Sy, Ly, Bo."]
 }
 
-test "a name has to be spelled exactly, and be given to just one head" {
-  drawing = "@ Ba      @ BA      @ Sy      * Sy      @ ?      @ Koné"
-  expect caption_of("{drawing}\n= BA")[0] == "Pictured: BA."
-  name = each("ba", "Kone", "Kone\u{301}", "?", "[unidentified]", "1 / 1", "1/1/1", "Ba, BA")
-  expect refusal("{drawing}\n= {name}")
+const namesakes = "@ Ba      @ BA      @ Sy      * Sy      @ ?      @ Koné"
+
+test "a name may differ in capitals and accents, and is printed as it's drawn" {
+  name = each("Koné", "Kone", "Kone\u{301}", "KÒNÈ")
+  expect caption_of("{namesakes}\n= {name}")[0] == "Pictured: Koné."
+  expect caption_of("@ kone\u{301}\n= {name}") == ["Pictured: kone\u{301}."]
+}
+
+test "the rest of a name has to match" {
+  name = each("Kon", "Kɔné", "Koné.", "\u{301}", "?", "[unidentified]", "1 / 1", "1/1/1", "Ba, BA")
+  expect refusal("{namesakes}\n= {name}")
     == "line 2: \"{name}\" is no head's name. Spell it as in the drawing, or give a place as "
       + "line/column"
-  expect refusal("{drawing}\n= Sy")
-    == "line 2: \"Sy\" is the name of several heads. Give a place as line/column"
+}
+
+test "a name that fits several heads is refused, even if it's exactly the name of one" {
+  name = each("Ba", "BA", "ba", "Bâ", "Sy")
+  expect refusal("{namesakes}\n= {name}")
+    == "line 2: \"{name}\" is the name of several heads. Give a place as line/column"
 }
 
 test "a row line doesn't settle a doubtful name" {
@@ -39,7 +49,7 @@ test "a place has to be a head's, and a head has to be an @ that's listed once" 
   drawing = "@ Sy      * Ali"
   place = each("1/2", "1/3", "2/1", "0/0")
   expect refusal("{drawing}\n= {place}") == "line 2: \"{place}\" is a place with no head"
-  child = each("Ali", "1/11")
+  child = each("Ali", "ALÍ", "1/11")
   expect refusal("{drawing}\n= {child}")
     == "line 2: \"{child}\" is marked *, so it can't be in a row"
   expect refusal("{drawing}\n= Sy; 1/1") == "line 2: \"1/1\" is a head that's already listed"
@@ -67,9 +77,10 @@ test "a tag takes a capital only where it opens the sentence" {
     == ["Back row, {tag}{mark}: Sy.", "Front row: Ba."]
 }
 
-test "a draft has a name only if one head has it, and prints it as a caption does" {
+test "a draft has a name only if it fits just one head, and prints it as a caption does" {
   expect report.draft_rows("@ Ba    @ BA    @ ?    @ ߛߌ    @ Sy, Jr.    @ Ly\n\n\n* Ly").text
-    == "= Ba; BA; 1/17; ߛߌ\u{200e}; Sy, Jr.; 1/45\n"
+    == "= 1/1; 1/9; 1/17; ߛߌ\u{200e}; Sy, Jr.; 1/45\n"
+  expect report.draft_rows("@ Koné    @ Kɔnɛ    @ Sy\n\n\n* KONE").text == "= 1/1; Kɔnɛ; Sy\n"
   expect report.draft_rows("@ Sy\n= ߛߌ: Sy").text == "= ߛߌ\u{200e}: Sy\n"
   expect report.draft_rows("* Sy    * Ba").text == ""
 }
@@ -300,6 +311,7 @@ const scraps: List<Text> = [
   "?",
   "Sy",
   "SY",
+  "Sý",
   "2",
   "2/1",
   "Ba Jr. ",
