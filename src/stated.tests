@@ -331,3 +331,53 @@ test "a draft reads back, however the names are spelled and whatever is in doubt
   for _ in 0..rng.below(40) { drawing.add(scraps[rng.below(scraps.size)]) }
   expect_draft_to_change_nothing("{drawing}\n", View {})
 }
+
+// The spellings in one list all fit each other, and none in another list.
+const letters: List<List<Text>> = [
+  ["e", "E", "é", "È", "e\u{301}", "E\u{302}\u{323}"],
+  ["ɛ", "Ɛ", "ɛ\u{300}"],
+  ["n", "N", "ñ", "N\u{303}"],
+  ["ɲ", "Ɲ"],
+  ["ߛ"],
+  ["ߛ\u{7eb}"],
+]
+
+// A name is given as positions in `letters`.
+fn spell(edit rng: random.Rng, name: [Int]) -> Text {
+  var text = ""
+  for letter in name { text.add(letters[letter][rng.below(letters[letter].size)]) }
+  text
+}
+
+test "however a name is spelled, its row line does what its head's place would, unless it's shared" (
+  seed: u64,
+) {
+  var rng = random.new(seed), names = List<List<Int>>(), drawing = ""
+  for _ in 0..rng.between(1, 8) {
+    var name = List<Int>()
+    for _ in 0..rng.between(1, 2) { name.push(rng.below(letters.size)) }
+    drawing.add("@ {spell(edit rng, name)}\n\n\n")
+    names.push(name)
+  }
+
+  var by_name = copy drawing, by_place = copy drawing
+  for index, name in names {
+    typed = spell(edit rng, name)
+    place = "{3 * index + 1}/1"
+    is_shared = names.count(other => other == name) > 1
+    if is_shared {
+      expect refusal("{drawing}= {typed}")
+        == "line {3 * names.size + 1}: \"{typed}\" is the name of "
+          + "several heads. Give a place as line/column"
+    }
+
+    by_name.add("= {if is_shared { place } else { typed }}\n")
+    by_place.add("= {place}\n")
+  }
+
+  view = View { is_mirrored: rng.chance(0.5) }
+  expect report.make(by_name, view) == report.make(by_place, view)
+  draft = report.draft_rows(by_name)
+  expect draft == report.draft_rows(by_place)
+  expect report.make(drawing + draft.text, view) == report.make(by_place, view)
+}

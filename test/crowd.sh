@@ -30,3 +30,7 @@ tail -n 1 out | grep -q '^10000  R100P1  *front row$'
 test "$(grep -c '^= R[0-9]*P1; .*P100$' rows)" = 100
 cat sketch rows | "$PROGRAM" --mirror > stated
 cmp out stated
+
+# The same rows, typed with small letters and accents.
+sed 's/R/ř/g; s/P/p/g' rows | cat sketch - | "$PROGRAM" --mirror > respelled
+cmp out respelled
