@@ -97,9 +97,7 @@ spec fn singles_out(entry: Entry, head: Point, people: [Person]) -> Bool {
 
 spec fn fits(entry: Entry, person: Person) -> Bool {
   if entry.place is some(at) { return person.head.at == at }
-  person.label is some(label)
-    and not label.is_unknown()
-    and spelling.key(label.text) == spelling.key(entry.text)
+  key_of(person) == spelling.key(entry.text)
 }
 
 spec fn are_disjoint(stated: [StatedRow]) -> Bool {
@@ -125,7 +123,16 @@ fn Directory.of(people: [Person]) -> Directory {
   }
 }
 
-fn key_of(person: Person) -> Text? { spelling.key(try person.name()) }
+fn key_of(person: Person) -> Text? {
+  // It comes from the name that the drawing gives them. An unknown name has none.
+  claim if person.label is some(label) and not label.is_unknown() {
+    result == spelling.key(label.text)
+  } else {
+    result is none
+  }
+
+  spelling.key(try person.name())
+}
 
 fn Directory.look_up(self, entry: Entry) -> List<Person> {
   if entry.place is some(at) { return @by_place.get(at) else [] }
