@@ -497,3 +497,61 @@ test "a name that's refused is quoted as it was typed" with scenarios {
       == refused("line 2: \"ba\" is the name of several heads. Give a place as line/column")
   })
 }
+
+test "a leader that ends in a bend doesn't name the head that it turns away from" with scenarios {
+  with_tool(() => {
+    typed = "@ Sy   @      @ Ly\n\nAwa ----\\\n\n\n@ Ba       @         @ Ami\n"
+    expect run_command("", input: typed) == CommandResult {
+      exit_code: 1,
+      stdout: """
+        Back row, left to right: Sy, [unidentified], Ly.
+        Front row, left to right: Ba, [unidentified], Ami.
+
+        Key
+
+          1      2      3
+
+
+
+
+          4          5         6
+
+        1  Sy              back row
+        2  [unidentified]  back row
+        3  Ly              back row
+        4  Ba              front row
+        5  [unidentified]  front row
+        6  Ami             front row
+
+        """,
+      stderr: "query: the leader from \"Awa\" (line 3, column 1) reaches no head. Whose name is "
+        + "it?\n",
+    }
+  })
+}
+
+test "a leader that ends in a bend isn't queried over a head that it turns away from"
+    with scenarios {
+  with_tool(() => {
+    typed = "Sy @      @ Ba\n\nAwa -------\\\n            @      @ Ami\n"
+    expect run_command("", input: typed) == CommandResult {
+      stdout: """
+        Back row, left to right: Sy, Ba.
+        Front row, left to right: Awa, Ami.
+
+        Key
+
+          1      2
+
+
+                   3      4
+
+        1  Sy   back row
+        2  Ba   back row
+        3  Awa  front row
+        4  Ami  front row
+
+        """,
+    }
+  })
+}
