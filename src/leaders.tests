@@ -12,6 +12,17 @@ data Drawn {
   letters: List<Point> = [],
   strokes: List<(Point, Char)> = [],
   tips: (Point, Point)? = none,
+  hooks: List<Hook> = [],
+}
+
+// A slant that ends a level run, as in `--\`. It leads to `tip`, and turns away from `back`.
+data Hook { at: Point, shape: Char, tip: Point, back: Point }
+
+// `across` is the way that the run is going, as 1 or -1.
+fn draw_hook(edit rng: random.Rng, at: Point, across: Int) -> Hook {
+  down = if rng.chance(0.5) { 1 } else { -1 }
+  shape = if down == across { '\\' } else { '/' }
+  Hook { at, shape, tip: at.moved(down, across), back: at.moved(-down, -across) }
 }
 
 // Clockwise from the right, as (down, across, the stroke that goes that way).
@@ -38,9 +49,9 @@ fn draw_near(edit rng: random.Rng, tip: Point) -> Point {
 }
 
 // Draws up to four straight runs. It turns by 45 degrees with or without a +, and by 90 with one.
-// Either end may be a + too.
+// Either end may be a + too, or a hook if it's level.
 fn draw_leader(edit rng: random.Rng, number: Int) -> Drawn {
-  name_tip = Point { line: rng.between(26, 38), column: rng.between(32, 56) }
+  var name_tip = Point { line: rng.between(26, 38), column: rng.between(32, 56) }
   var at = name_tip, heading = rng.below(8), strokes = List<(Point, Char)>()
   runs = rng.between(1, 4)
   for run in 1..=runs {
@@ -59,9 +70,25 @@ fn draw_leader(edit rng: random.Rng, number: Int) -> Drawn {
     )
   }
 
-  head_tip = at.moved(directions[heading].0, directions[heading].1)
-  if rng.chance(0.25) { strokes.insert(0, (name_tip, '+')) }
-  if rng.chance(0.25) { strokes.push((head_tip, '+')) }
+  var head_tip = at.moved(directions[heading].0, directions[heading].1), hooks = List<Hook>()
+  if rng.chance(0.25) {
+    strokes.insert(0, (name_tip, '+'))
+  } else if strokes[0].1 == '-' and rng.chance(0.5) {
+    hook = draw_hook(edit rng, name_tip, name_tip.column - strokes[0].0.column)
+    strokes.insert(0, (hook.at, hook.shape))
+    name_tip = hook.tip
+    hooks.push(hook)
+  }
+
+  if rng.chance(0.25) {
+    strokes.push((head_tip, '+'))
+  } else if directions[heading].2 == '-' and rng.chance(0.5) {
+    hook = draw_hook(edit rng, head_tip, directions[heading].1)
+    strokes.push((hook.at, hook.shape))
+    head_tip = hook.tip
+    hooks.push(hook)
+  }
+
   width = rng.between(1, 6)
   start = draw_near(edit rng, name_tip).moved(0, -rng.below(width))
   Drawn {
@@ -70,12 +97,13 @@ fn draw_leader(edit rng: random.Rng, number: Int) -> Drawn {
     letters: List.filled_by(width, offset => start.moved(0, offset)),
     strokes,
     tips: (name_tip, head_tip),
+    hooks,
   }
 }
 
 // Draws someone right by another's name, leader or head, who may have a name beside them.
 fn draw_bystander(edit rng: random.Rng, number: Int, by_whom: Drawn) -> Drawn {
-  cells = by_whom.cells()
+  cells = by_whom.cells() + by_whom.hooks.map(hook => hook.back)
   head = cells[rng.below(cells.size)].moved(rng.between(-1, 1), rng.between(-2, 2))
   if rng.chance(0.6) { return Drawn { head } }
   Drawn { head, name: one_letter_name(number), letters: [head.moved(0, 1)] }
@@ -133,7 +161,10 @@ fn Drawn.is_clear_of(self, other: Drawn) -> Bool {
     and not @strokes.any(stroke => if stroke.1 == '+' {
       corners.any(at => points_at(stroke, at))
     } else {
-      theirs.any(at => points_at(stroke, at))
+      theirs.any(
+        at => points_at(stroke, at)
+          and not @hooks.any(hook => hook.at == stroke.0 and hook.back == at)
+      )
     })
 }
 
@@ -205,5 +236,27 @@ test "a leader that ends equally near two heads names neither, and spoils no oth
         == Map.of(others + [rival, Drawn { head: torn.head }], person => (person.head, person.name))
       return
     }
+  }
+}
+
+// The leader's own head is taken away, and another is tried in many places along it.
+test "a leader names no head but one that's in reach of its tip, however it bends" (seed: u64) {
+  var rng = random.new(seed)
+  leader = draw_leader(edit rng, 0)
+  if not leader.is_legible() { return }
+  (name_tip, head_tip) = leader.tips else panic("it has a leader")
+  path = leader.strokes.map(((at, _)) => at)
+  pointed_at = leader.strokes.flat_map(
+    stroke => in_reach_of(stroke.0).filter(place => points_at(stroke, place))
+  )
+  nearby = path.map(at => at.moved(rng.between(-2, 2), rng.between(-3, 3)))
+  for head in Set.of(pointed_at + nearby + leader.hooks.flat_map(hook => in_reach_of(hook.back))) {
+    is_elsewhere = not (path + leader.letters + in_reach_of(head_tip)).has(head)
+      and is_nearer(leader.letters, than: [head], to: name_tip)
+    if not is_elsewhere { continue }
+
+    named = naming.attach(sketch.read(type_out([Drawn { ..leader, head }])))
+    expect named.queries is [:dead_end(label)] and label.text == leader.name
+    expect names_by_head(named).values() == [""]
   }
 }
