@@ -18,6 +18,7 @@ None.
     its key.
 11. A row line never names a head, or settles a doubtful name.
 12. However a name is spelled on a row line, it's printed as the drawing spells it.
+13. A leader never names a head that its last bend turns away from.
 
 ## Other rules
 - A name may have letters, digits, single spaces or hyphens, quotes, brackets and `. , ? &`. Any
@@ -28,6 +29,9 @@ None.
   the place of a note that's refused, a tab before the `#` counts as one column.
 - A leader may stop short by two columns, or by a line and a column. It leads to whatever is nearest
   to its tip, other than itself, and is queried if there's a tie.
+- At any bend but the four that README.md says lead only onward, a head that's behind the bend may be
+  a fork. The leader is queried, as reaching no head if it has no other. A head that's beside a
+  leader's last stroke, and in reach of its tip, isn't behind it.
 - A name on a leader never falls back to the head beside it. A leader with no name is queried.
 - A tie isn't settled by the other head having a name, or by its being cropped away.
 - A head with two names gets neither, and they're queried. `?` counts as a name here.

@@ -21,24 +21,37 @@ pub fn trace(sketch: Sketch) -> List<Leader> {
   pieces = grid.unbroken_pieces()
   contacts = sketch.strokes.map(stroke => grid.contacts(stroke, pieces))
 
-  var lines = graph.UnionFind.new()
+  var lines = graph.UnionFind.new(), neighbors = List.filled(contacts.size, List<Stroke>())
   for index, marks in contacts {
     for mark in marks {
-      if mark is :stroke(other) { _ = lines.union(index, other) }
+      :stroke(other) = mark else continue
+      _ = lines.union(index, other)
+      neighbors[index].push(sketch.strokes[other])
+      neighbors[other].push(sketch.strokes[index])
     }
   }
 
-  var leaders = Map<Size, Leader>()
+  var leaders = Map<Size, Leader>(), with_a_head = Set<Size>()
   for index, marks in contacts {
-    edit leader =
-      leaders.get_or_insert(lines.find(index), Leader { start: sketch.strokes[index].at })
+    line = lines.find(index)
+    stroke = sketch.strokes[index]
+    edit leader = leaders.get_or_insert(line, Leader { start: stroke.at })
     for mark in marks {
       match mark {
-        :head(number) => leader.heads.push_unique(sketch.heads[number].at)
+        :head(number) => {
+          head = sketch.heads[number].at
+          leader.heads.push_unique(head)
+          if not turns_from(head, stroke, neighbors[index]) { with_a_head.add(line) }
+        }
         :label(number) => leader.labels.push_unique(sketch.labels[number])
         :stroke(_) => {}
       }
     }
+  }
+
+  // A head that a line turns away from may be a fork, which is queried, but never gets the name.
+  for line, edit leader in leaders {
+    if leader.heads.size == 1 and not with_a_head.has(line) { leader.heads.clear() }
   }
 
   leaders.values()
@@ -79,8 +92,8 @@ fn Grid.unbroken_pieces(self) -> Map<Point, Size> {
 // That's never its own piece of the line, which may well be nearer than what it leads to.
 fn Grid.contacts(self, stroke: Stroke, pieces: Map<Point, Size>) -> List<Mark> {
   joined = @joined_to(stroke)
-  var found = (joined + tips(stroke)).filter_map(at => @marks.get(at))
-  for tip in loose_tips(stroke, joined) {
+  var found = (joined + @tips(stroke)).filter_map(at => @marks.get(at))
+  for tip in @loose_tips(stroke, joined) {
     others = around(tip).filter(at => pieces.get(at) != pieces.get(stroke.at))
     found.append(@nearest_marks(tip, among: others))
   }
@@ -89,7 +102,7 @@ fn Grid.contacts(self, stroke: Stroke, pieces: Map<Point, Size>) -> List<Mark> {
 }
 
 fn Grid.joined_to(self, stroke: Stroke) -> List<Point> {
-  around(stroke.at).filter(at => @stroke_at(at) is some(other) and are_joined(stroke, other))
+  around(stroke.at).filter(at => @stroke_at(at) is some(other) and @are_joined(stroke, other))
 }
 
 fn Grid.stroke_at(self, at: Point) -> Stroke? {
@@ -113,32 +126,63 @@ fn around(center: Point) -> List<Point> {
   places
 }
 
-// The places that a stroke points at. A corner only joins what points at it, or another corner.
-fn tips(stroke: Stroke) -> List<Point> {
-  (down, across) = match stroke.shape {
+// The way that a stroke runs, as lines down and columns across.
+fn direction(stroke: Stroke) -> (Int, Int) {
+  match stroke.shape {
     :level => (0, 1)
     :upright => (1, 0)
     :rising => (-1, 1)
     :falling => (1, 1)
-    :corner => return []
+    :corner => (0, 0)
   }
-
-  [stroke.at.moved(-down, -across), stroke.at.moved(down, across)]
 }
 
-fn are_joined(a: Stroke, b: Stroke) -> Bool {
+// The places that a stroke points at. A corner only joins what points at it, or another corner.
+fn Grid.tips(self, stroke: Stroke) -> List<Point> {
+  if stroke.shape is :corner { return [] }
+  (down, across) = direction(stroke)
+  (before, after) = (stroke.at.moved(-down, -across), stroke.at.moved(down, across))
+
+  // A slant that ends a level line, as in `--\`, points only onward.
+  if stroke.shape is :rising | :falling {
+    match (@is_level_at(stroke.at.moved(0, -1)), @is_level_at(stroke.at.moved(0, 1))) {
+      (true, false) if @stroke_at(after) is none => return [after]
+      (false, true) if @stroke_at(before) is none => return [before]
+      else => {}
+    }
+  }
+
+  [before, after]
+}
+
+fn Grid.is_level_at(self, at: Point) -> Bool { @stroke_at(at)?.shape == :level }
+
+fn Grid.are_joined(self, a: Stroke, b: Stroke) -> Bool {
   if a.shape is :corner and b.shape is :corner {
     return (a.at.line - b.at.line).abs() + (a.at.column - b.at.column).abs() == 1
   }
 
-  tips(a).has(b.at) or tips(b).has(a.at)
+  @tips(a).has(b.at) or @tips(b).has(a.at)
 }
 
 // A stroke in the middle of a line has no loose tip, so a line can pass close to a head.
-fn loose_tips(stroke: Stroke, joined: [Point]) -> List<Point> {
+fn Grid.loose_tips(self, stroke: Stroke, joined: [Point]) -> List<Point> {
   if joined.size > 1 { return [] }
   if stroke.shape is :corner { return [stroke.at] }
-  [previous] = joined else return tips(stroke)
-  tips(stroke)
+  [previous] = joined else return @tips(stroke)
+  @tips(stroke)
     .filter(tip => squared_distance(tip, previous) > squared_distance(stroke.at, previous))
+}
+
+// True if the line bends at this stroke, and either goes on from it or has the head at its back.
+fn turns_from(head: Point, stroke: Stroke, neighbors: [Stroke]) -> Bool {
+  if neighbors.all(other => other.shape == stroke.shape) { return false }
+  [side] = Set.of(neighbors.map(other => side_of(stroke, other.at))).keys() else return true
+  side != 0 and side == side_of(stroke, head)
+}
+
+// Returns 1 or -1 for a place that's toward one end of the stroke, and 0 for one that's abreast.
+fn side_of(stroke: Stroke, at: Point) -> Int {
+  (down, across) = direction(stroke)
+  ((at.line - stroke.at.line) * down + (at.column - stroke.at.column) * across).sign()
 }

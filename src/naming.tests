@@ -132,3 +132,40 @@ test "a leader that ends at a corner may stop short like any other" {
   expect asked(text).is_empty()
   expect names(drawn(["Awa ------+", "           @"])) == "Awa"
 }
+
+test "a leader that ends in a bend leads only onward, past a head, a name or another leader" {
+  (text, expected) = each(
+    (drawn(["       @", `Awa ----\`, "         @"]), "_, Awa"),
+    (drawn(["         @", "Awa ----/", "       @"]), "Awa, _"),
+    (drawn(["@", ` \---- Awa`, "  @"]), "Awa, _"),
+    (drawn(["  @", " /---- Awa", "@"]), "_, Awa"),
+    (drawn(["Awa", `   \--------@`, "    Sy @"]), "Awa, Sy"),
+    (drawn([`Sy ------\`, `Ba ---\   @`, "       @"]), "Sy, Ba"),
+  )
+  expect names(text) == expected
+  expect asked(text).is_empty()
+}
+
+test "no other bend gives a name to the head that it turns away from" {
+  text = each(
+    drawn(["       @", `Awa ----\`, `         \`]),
+    drawn(["        @", "", `Awa ---- \`]),
+    drawn(["       @", "", `Awa ---+\`]),
+    drawn(["        @", "Awa ----|", "        |"]),
+    drawn(["Awa", " |", "@|", ` \`]),
+    drawn(["Awa", `  \`, `   \---`, "    @"]),
+    drawn(["Awa", `  \`, "  @-"]),
+  )
+  expect names(text) == "_"
+  expect asked(text) is [query] and query.ends_with("reaches no head. Whose name is it?")
+}
+
+test "a leader that touches one head and goes on to another is queried" {
+  text = each(
+    drawn(["Awa ---@", `       \`, "        @"]),
+    drawn(["       @", `Awa ----\`, `         \`, "          @"]),
+    drawn(["        @", "Awa ----|", "        @"]),
+  )
+  expect names(text) == "_, _"
+  expect asked(text) is [query] and query.contains("could lead to")
+}
