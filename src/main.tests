@@ -555,3 +555,80 @@ test "a leader that ends in a bend isn't queried over a head that it turns away 
     }
   })
 }
+
+test "a line that opens with an Arabic tag begins with a mark, and the key has marks too"
+    with scenarios {
+  with_tool(() => {
+    (aisha, ali, fatima, tag) = ("عائشة", "علي", "فاطمة", "وقوف")
+    typed = "@ {aisha}      @ {ali}      @ {fatima}\n= {tag}: {aisha}; {ali}; {fatima}\n"
+    expect run_command("", input: typed) == CommandResult {
+      stdout: """
+        \u{200e}{tag}\u{200e}, left to right: {aisha}\u{200e}, {ali}\u{200e}, {fatima}\u{200e}.
+
+        Key
+
+          1            2          3
+
+        \u{200e}1  {aisha}\u{200e}  {tag}\u{200e}
+        \u{200e}2  {ali}\u{200e}    {tag}\u{200e}
+        \u{200e}3  {fatima}\u{200e}  {tag}\u{200e}
+
+        """,
+    }
+  })
+}
+
+test "just the lines of the key and of --rows whose first letter is Arabic begin with a mark"
+    with scenarios {
+  with_tool(() => {
+    (aisha, ali, fatima) = ("عائشة", "علي", "فاطمة")
+    typed = """
+      @ {aisha}      @ Awa
+
+      @ {ali}        @ Ba
+
+      @ Sy         @ {fatima}
+
+      @ Ly         @ Bo
+
+      """
+    expect run_command("", input: typed) == CommandResult {
+      stdout: """
+        Back row, left to right: {aisha}\u{200e}, Awa.
+        2nd row from the back, left to right: {ali}\u{200e}, Ba.
+        3rd row from the back, left to right: Sy, {fatima}\u{200e}.
+        Front row, left to right: Ly, Bo.
+
+        Key
+
+          1            2
+
+          3            4
+
+          5            6
+
+          7            8
+
+        \u{200e}1  {aisha}\u{200e}  back row
+        2  Awa    back row
+        \u{200e}3  {ali}\u{200e}    2nd row from the back
+        4  Ba     2nd row from the back
+        5  Sy     3rd row from the back
+        \u{200e}6  {fatima}\u{200e}  3rd row from the back
+        7  Ly     front row
+        8  Bo     front row
+
+        """,
+    }
+
+    expect run_command("--rows", input: typed) == CommandResult {
+      stdout: """
+        \u{200e}= {aisha}\u{200e}; Awa
+        \u{200e}= {ali}\u{200e}; Ba
+        = Sy; {fatima}\u{200e}
+        = Ly; Bo
+
+        """,
+    }
+  })
+}
