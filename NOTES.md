@@ -19,6 +19,7 @@ None.
 11. A row line never names a head, or settles a doubtful name.
 12. However a name is spelled on a row line, it's printed as the drawing spells it.
 13. A leader never names a head that its last bend turns away from.
+14. Names appear on screen in the order listed, whatever their script.
 
 ## Other rules
 - A name may have letters, digits, single spaces or hyphens, quotes, brackets and `. , ? &`. Any
@@ -66,5 +67,6 @@ None.
   those rows have no tags.
 - The key numbers the rows from the back, and then those between rows, as the caption lists them.
 - A sentence separates its names by semicolons if one of them has a comma.
-- In the caption and the output of `--rows`, a name or a tag in a right-to-left script is followed
-  by an invisible left-to-right mark, so that it stays on its side.
+- A line's first letter, which decides whether it begins with a left-to-right mark, is the one that
+  a viewer goes by, to keep rule 14. So an N'Ko or Adlam digit counts as a letter, and a sign with no
+  direction of its own, such as the prime U+02B9, doesn't.

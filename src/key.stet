@@ -4,21 +4,37 @@ import ./geometry { Point }
 import ./sections { Section }
 
 data Marker { at: Point, number: Text }
+data Entry { number: Text, name: Text, place: Text? }
 
 // People are numbered in the order in which the caption lists them.
 pub fn write(sections: [Section]) -> Text {
-  var markers = List<Marker>(), entries = List<List<Text>>()
+  var markers = List<Marker>(), entries = List<Entry>()
   for section in sections {
     for figure in section.figures {
       number = "{markers.size + 1}"
       markers.push(Marker { at: figure.at, number })
-      var entry: List<Text> = [number, figure.shown_name()]
-      if section.place is some(place) { entry.push(place) }
-      entries.push(entry)
+      entries.push(Entry { number, name: figure.shown_name(), place: section.place })
     }
   }
 
-  "Key\n\n{plan(markers)}\n{unicode.format_table(entries, [:right])}"
+  "Key\n\n{plan(markers)}\n{list(entries)}"
+}
+
+// unicode.format_table would leave out the left-to-right marks.
+fn list(entries: [Entry]) -> Text {
+  number_width = "{entries.size}".size
+  name_width = entries.map(entry => unicode.display_width(entry.name)).max() else return ""
+  var text = ""
+  for entry in entries {
+    text.add("{entry.number.pad_start(number_width)}  ")
+    if entry.place is some(place) {
+      text.add("{unicode.pad_end(entry.name, name_width)}  {place}\n")
+    } else {
+      text.add("{entry.name}\n")
+    }
+  }
+
+  text
 }
 
 fn plan(markers: [Marker]) -> Text {

@@ -1,4 +1,5 @@
 // Puts the people in a print in the order in which the caption and the key list them.
+import ./direction
 import ./geometry { Point }
 import ./naming { Person }
 import ./rows
@@ -153,19 +154,5 @@ pub fn Figure.shown_name(self) -> Text {
     result == "[unidentified]"
   }
 
-  as_printed(@person.name() else return placeholder)
-}
-
-// Two names in Arabic or N'Ko script would swap sides on screen, unless a left-to-right mark comes
-// between them.
-pub fn as_printed(name: Str) -> Text {
-  claim result == name or result == name + "\u{200e}"
-
-  if name.char_list().any(c => is_right_to_left(c)) { "{name}\u{200e}" } else { name }
-}
-
-// These are the blocks that Unicode sets aside for right-to-left scripts.
-fn is_right_to_left(c: Char) -> Bool {
-  Int(c) is 0x590..=0x8ff | 0xfb1d..=0xfdff | 0xfe70..=0xfeff | 0x10800..=0x10fff
-    | 0x1e800..=0x1efff
+  direction.as_printed(@person.name() else return placeholder)
 }

@@ -172,7 +172,7 @@ test "a right-to-left name that's pasted from a caption is read" with scenarios 
     (aisha, ali) = ("عائشة", "علي")
     expect run_command("", input: "@ {aisha}\u{200e}      @ {ali}\u{200e}\n") == CommandResult {
       stdout: "Left to right: {aisha}\u{200e}, {ali}\u{200e}.\n\nKey\n\n  1            2\n\n"
-        + "1  {aisha}\n2  {ali}\n",
+        + "\u{200e}1  {aisha}\u{200e}\n\u{200e}2  {ali}\u{200e}\n",
     }
   })
 }

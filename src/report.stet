@@ -1,5 +1,6 @@
 // Turns the text of a sketch into all that the command prints.
 import ./caption
+import ./direction
 import ./key
 import ./laps
 import ./lineup { TaggedRow }
@@ -21,13 +22,15 @@ pub fn make(typed: Str, view: View) -> Report {
   whole = survey(sketch.read(typed))
   parts = lay_out(whole.people, whole.rows, view)
   if parts.is_empty() { fail EmptyPrint {} }
-  Report { text: "{caption.write(parts)}\n{key.write(parts)}", queries: whole.queries }
+  text = "{caption.write(parts)}\n{key.write(parts)}"
+  Report { text: direction.mark_lines(text), queries: whole.queries }
 }
 
 // Returns the sketch's rows as row lines, in place of the caption and the key.
 pub fn draft_rows(typed: Str) -> Report {
   whole = survey(sketch.read(typed))
-  Report { text: stated.write(whole.rows, whole.people), queries: whole.queries }
+  text = stated.write(whole.rows, whole.people)
+  Report { text: direction.mark_lines(text), queries: whole.queries }
 }
 
 fn survey(drawn: Sketch) -> Survey {

@@ -2,6 +2,7 @@
 part proofs/sections
 
 import unicode
+import ./direction
 import ./geometry { Point, squared_distance }
 import ./lineup { Figure, is_in_earlier_row, is_in_order }
 import ./naming { Person }
@@ -253,7 +254,7 @@ fn with_tag(title: Text?, tag: Text?) -> Text? {
     result is some(place) and is_title_and_tag(place, words, tag)
   }
 
-  printed = lineup.as_printed(tag else return title)
+  printed = direction.as_printed(tag else return title)
   if title is some(words) { "{words}, {printed}" } else { printed }
 }
 

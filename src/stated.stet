@@ -1,4 +1,5 @@
 // Works out who is in the rows that a sketch's row lines state, and writes rows as row lines.
+import ./direction
 import ./geometry { Point }
 import ./lineup { TaggedRow }
 import ./naming { Person }
@@ -204,7 +205,7 @@ pub fn write(sketched_rows: [TaggedRow], people: [Person]) -> Text {
   directory = Directory.of(people)
   var text = ""
   for row in sketched_rows {
-    tag = if row.tag is some(words) { "{lineup.as_printed(words)}: " } else { "" }
+    tag = if row.tag is some(words) { "{direction.as_printed(words)}: " } else { "" }
     from_left = row.heads.sorted_by(head => (head.column, head.line))
     text.add("= {tag}{from_left.map(head => directory.entry_for(head)).join("; ")}\n")
   }
@@ -216,7 +217,7 @@ pub fn write(sketched_rows: [TaggedRow], people: [Person]) -> Text {
 fn Directory.entry_for(self, head: Point) -> Text {
   some([person]) = @by_place.get(head) else panic("a row is made of the sketch's heads")
   if person.name() is some(name) and @by_key.get(key_of(person)) is some([_]) {
-    lineup.as_printed(name)
+    direction.as_printed(name)
   } else {
     "{head.line}/{head.column}"
   }

@@ -66,7 +66,7 @@ test "a tag takes a capital only where it opens the sentence" {
     ("«ɲɛ»", "«Ɲɛ»"),
     ("2nd year", "2nd year"),
     ("the PTA", "The PTA"),
-    ("ߛߌ", "ߛߌ\u{200e}"),
+    ("ߛߌ", "\u{200e}ߛߌ\u{200e}"),
   )
   mark = if tag == "ߛߌ" { "\u{200e}" } else { "" }
   expect caption_of("@\n* Ali\n= {tag}: 1/1") == [
@@ -79,9 +79,9 @@ test "a tag takes a capital only where it opens the sentence" {
 
 test "a draft has a name only if it fits just one head, and prints it as a caption does" {
   expect report.draft_rows("@ Ba    @ BA    @ ?    @ ߛߌ    @ Sy, Jr.    @ Ly\n\n\n* Ly").text
-    == "= 1/1; 1/9; 1/17; ߛߌ\u{200e}; Sy, Jr.; 1/45\n"
+    == "\u{200e}= 1/1; 1/9; 1/17; ߛߌ\u{200e}; Sy, Jr.; 1/45\n"
   expect report.draft_rows("@ Koné    @ Kɔnɛ    @ Sy\n\n\n* KONE").text == "= 1/1; Kɔnɛ; Sy\n"
-  expect report.draft_rows("@ Sy\n= ߛߌ: Sy").text == "= ߛߌ\u{200e}: Sy\n"
+  expect report.draft_rows("@ Sy\n= ߛߌ: Sy").text == "\u{200e}= ߛߌ\u{200e}: Sy\n"
   expect report.draft_rows("* Sy    * Ba").text == ""
 }
 
