@@ -632,3 +632,11 @@ test "just the lines of the key and of --rows whose first letter is Arabic begin
     }
   })
 }
+
+test "a note that holds a line break is refused, and doesn't swallow the row after it"
+    with scenarios {
+  with_tool(() => {
+    expect run_command("", input: "# note\u{2028}@ Sy      @ Ba\n\n\n@ Awa     @ Ami\n")
+      == refused("line 1, column 7: U+2028 has no meaning in a sketch")
+  })
+}
