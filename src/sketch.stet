@@ -70,7 +70,7 @@ pub fn Label.is_unknown(self) -> Bool {
 }
 
 pub fn read(text: Str) -> Sketch {
-  // No head is dropped, except on a line that begins with "# ".
+  // No head is dropped, except on a line that begins with "# " and can't be shown as two.
   claim if succeeds {
     result.heads.size == text.replace("\u{200e}", "").lines().sum(line => heads_on(line))
   }
@@ -100,7 +100,15 @@ pub fn read(text: Str) -> Sketch {
 }
 
 spec fn heads_on(line: Str) -> Int {
-  if line.starts_with("# ") { 0 } else { count_heads(line.char_list()) }
+  if line.starts_with("# ") and is_one_line(line.char_list()) {
+    0
+  } else {
+    count_heads(line.char_list())
+  }
+}
+
+spec fn is_one_line(chars: [Char]) -> Bool {
+  every c in chars { Int(c) is not 0x0b | 0x0c | 0x0d | 0x85 | 0x2028 | 0x2029 }
 }
 
 spec fn count_heads(chars: [Char]) -> Int { chars.count(c => c is '@' | '*') }

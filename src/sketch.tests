@@ -117,6 +117,36 @@ test "every mark is a head or is refused, unless its line begins with # and a sp
   expect read(text).heads == marks
 }
 
+table Break    | text: Str  | code: Str {
+  vertical_tab | "\u{b}"    | "000B"
+  form_feed    | "\u{c}"    | "000C"
+  lone_cr      | "\r"       | "000D"
+  next_line    | "\u{85}"   | "0085"
+  line         | "\u{2028}" | "2028"
+  paragraph    | "\u{2029}" | "2029"
+}
+
+test "a line break is refused in the same words, in a note of any kind or in the drawing" (
+  opening: Opening,
+  before: List<Piece>,
+  line_break: Break,
+  after: List<Piece>,
+) {
+  start = opening.text + on_one_line(before)
+  expect refusal("@\r\n{start}{line_break.text}{on_one_line(after)}")
+    == "line 2, column {start.size + 1}: U+{line_break.code} has no meaning in a sketch"
+}
+
+fn on_one_line(pieces: [Piece]) -> Text {
+  pieces.filter(piece => piece is not :newline).map(piece => piece.text).join("")
+}
+
+test "a line break in a note is placed by width on screen, even before the # or a CR LF" {
+  expect refusal("# 王e\u{301}\u{85}\n@").starts_with("line 1, column 6: U+0085")
+  expect refusal("@\n \u{c}# note").starts_with("line 2, column 2: U+000C")
+  expect refusal("# note\r\r\n@").starts_with("line 1, column 7: U+000D")
+}
+
 const words: List<Text> = ["Sy", "Traoré", "N'Diaye", "Ouédraogo-Coulibaly", "J.", "2", "(aîné)"]
 const dividers: List<Text> = ["  ", "@", " * ", "--", " - ", "|", "\n"]
 
