@@ -20,6 +20,7 @@ None.
 12. However a name is spelled on a row line, it's printed as the drawing spells it.
 13. A leader never names a head that its last bend turns away from.
 14. Names appear on screen in the order listed, whatever their script.
+15. No note hides a head that follows a line break.
 
 ## Other rules
 - A name may have letters, digits, single spaces or hyphens, quotes, brackets and `. , ? &`. Any
@@ -27,7 +28,8 @@ None.
 - Dots with no letter or digit, as in `...` or `?...`, are refused as not being a name.
 - Columns are counted by width on screen.
 - Only an ordinary space after `#` lets a note hold a head, and not a tab or a no-break space. In
-  the place of a note that's refused, a tab before the `#` counts as one column.
+  the place of a note that's refused, a tab counts as one column. A line break in a note is
+  reported before a head in it.
 - A leader may stop short by two columns, or by a line and a column. It leads to whatever is nearest
   to its tip, other than itself, and is queried if there's a tie.
 - At any bend but the four that README.md says lead only onward, a head that's behind the bend may be

@@ -89,6 +89,10 @@ pub fn read(text: Str) -> Sketch {
       sketch.row_lines.push(read_row_line(index + 1, line))
     } else if not unindented.starts_with("#") {
       sketch.add_line(index + 1, chars)
+    } else if chars.find_where(c => is_line_break(c)) is some(position) {
+      // An editor may show what follows as a line of the drawing.
+      before = chars[..position].sum(c => if c == '\t' { 1 } else { unicode.char_width(c) })
+      fail Mistake.stray(Point { line: index + 1, column: before + 1 }, chars[position])
     } else if not line.starts_with("# ") and has_head(chars) {
       // This may be a row that begins with its number, as in "#3 @".
       fail Mistake.head_in_note(Point { line: index + 1, column: line.size - unindented.size + 1 })
@@ -172,6 +176,11 @@ fn read_tag(line: Int, text: Str) -> Text {
 }
 
 fn has_head(chars: [Char]) -> Bool { chars.any(c => c is '@' | '*') }
+
+// A line's own LF or CR LF is already gone.
+fn is_line_break(c: Char) -> Bool {
+  c is '\u{b}' | '\u{c}' | '\r' | '\u{85}' | '\u{2028}' | '\u{2029}'
+}
 
 fn read_place(text: Str) -> Point? {
   (line, some(column)) = text.cut('/') else return none
