@@ -326,12 +326,28 @@ test "straight rows are never mixed or split, whatever their gaps" (seed: u64) {
   found = find(drawn.flat_map(row => row))
   expect found == drawn.filter(row => found.has(row))
 
-  // A row may only be left out, as being between rows, if much longer ones are on both sides.
+  // Only two or three may be left out, as being between rows, with much longer ones on both sides.
   for index, row in drawn {
     expect found.has(row)
-      or (drawn[..index].any(other => other.size >= 2 * row.size)
+      or (row.size <= 3
+        and drawn[..index].any(other => other.size >= 2 * row.size)
         and drawn[index + 1..].any(other => other.size >= 2 * row.size))
   }
+}
+
+// Each row is spread evenly across the group, so the short ones are widely spaced.
+test "four or more are a row, however long the rows around them are" (
+  seed: u64,
+  is_mirrored: Bool,
+) {
+  var rng = random.new(seed), drawn = List<Row>(), line = 1
+  for _ in 0..rng.between(3, 6) {
+    size = if rng.chance(0.5) { rng.between(4, 10) } else { rng.between(8, 30) }
+    drawn.push(List.filled_by(size, place => Point { line, column: 60 * (2 * place + 1) / size }))
+    line += rng.between(2, 4)
+  }
+
+  expect_caption(drawn, [], "*", is_mirrored)
 }
 
 test "children on half the laps need no mark, if rows are straight and four lines apart" (
