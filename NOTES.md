@@ -41,9 +41,10 @@ None.
 - Queries cover the whole sketch, whatever the crop.
 - A found row steps by one line between neighbors, or by two along a slope that also has a step of one.
   Heads at 45 degrees or steeper are never neighbors.
-- Where rows are found, these are between them: a lone head, a head halfway between two rows, a few
-  who are scattered between two much longer rows, and a few who are each on the line just below a
-  sitter's head.
+- Where rows are found, these are between them: a lone head, a head halfway between two rows, two or
+  three who are scattered between two much longer rows, and children who are each on the line just
+  below a sitter's head. Those children may be any number, if they're on at most half of a row's
+  laps, or are scattered between two much longer rows.
 - A found row that's higher than another wherever they overlap is listed before it. Otherwise found
   rows go by their average distance from the longest one.
 - A name on a row line fits a head if it's that head's name apart from capitals and accents (U+0300

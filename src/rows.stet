@@ -11,6 +11,9 @@ pub type Row = List<Point>
 const max_step = 1
 const max_step_at_end = 2
 
+// Any more than this are a row, however widely they're spaced.
+const max_scattered = 3
+
 // Two heads that may be neighbors in a row.
 data Link { left: Point, right: Point }
 
@@ -178,12 +181,15 @@ fn flanks(row: Row, head: Point) -> (Point, Point)? {
 }
 
 // Children can happen to be level with each other. They aren't a row if they're each just below a
-// chin in a much longer one, or are scattered between two of those.
+// chin in a much longer one. Nor are they if they're scattered between two of those, and either are
+// few or are each on someone's lap.
 fn is_between(run: Row, behind: [Row], ahead: [Row]) -> Bool {
   long_behind = behind.filter(row => row.size >= 2 * run.size)
   nearest = long_behind.last() else return false
-  run.all(head => nearest.any(adult => is_on_lap(head, adult)))
-    or (ahead.any(row => row.size >= 2 * run.size) and is_scattered(run, beside: nearest))
+  are_on_laps(run, nearest)
+    or (ahead.any(row => row.size >= 2 * run.size)
+      and is_scattered(run, beside: nearest)
+      and (run.size <= max_scattered or are_on_laps(run, behind.flat_map(row => row))))
 }
 
 // True if every gap in the run is over one and a half times the row's average.
@@ -194,6 +200,10 @@ fn is_scattered(run: Row, beside: Row) -> Bool {
   }
 
   true
+}
+
+fn are_on_laps(run: Row, sitters: [Point]) -> Bool {
+  run.all(head => sitters.any(adult => is_on_lap(head, adult)))
 }
 
 fn is_on_lap(head: Point, adult: Point) -> Bool {

@@ -141,6 +141,27 @@ test "a few children between two rows, or on laps, aren't a row" {
   expect_rows(["1   1   1   1   1", "    x        x"])
 }
 
+test "three at most are between rows for being widely spaced" {
+  long = "1 1 1 1 1 1 1 1 1 1"
+  expect_rows([long, "", " x     x     x", "", long.replace("1", "2")])
+  expect_rows([long, "", " 2    2    2    2", "", long.replace("1", "3")])
+}
+
+test "more than three children on laps still aren't a row" {
+  long = "1  1  1  1  1  1  1  1  1  1"
+  expect_rows([long, "x     x     x     x"])
+  expect_rows([
+    long,
+    "",
+    "",
+    " 2     2     2     2     2",
+    " x     x           x     x",
+    "",
+    "",
+    long.replace("1", "3"),
+  ])
+}
+
 test "a few people side by side are a row, wherever it is" {
   expect_rows(["1   1   1   1   1   1", "", "      2   2   2", "", "3   3   3   3   3   3"])
   expect_rows(["    1   1", "", "2   2   2   2   2", "", "    3   3"])
