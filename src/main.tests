@@ -694,3 +694,15 @@ test "four who are widely spaced between longer rows are a row" with scenarios {
     }
   })
 }
+
+test "a name on a row line that's in doubt is refused with its query" with scenarios {
+  with_tool(() => {
+    for name in ["Sékou Traoré", "sekou traore"] {
+      typed = "@ Sékou Traoré      @ Awa\n          @ Néné\n= {name}; Awa\n= Néné\n"
+      expect run_command("", input: typed) == refused(
+        "line 3: \"{name}\" is in doubt: \"Sékou Traoré\" (line 1, column 3) is equally close to "
+          + "the heads at line 1, column 1 and at line 2, column 11. Which is it?"
+      )
+    }
+  })
+}
