@@ -381,3 +381,54 @@ test "however a name is spelled, its row line does what its head's place would, 
   expect draft == report.draft_rows(by_place)
   expect report.make(drawing + draft.text, view) == report.make(by_place, view)
 }
+
+// Each of these is drawn by itself, and puts the name that's typed for X in doubt in its own way.
+const doubts: List<Text> = [
+  "@ X @",
+  "X",
+  "X\n|\n|",
+  "  X\n  |\n@   @",
+  "@--X--@",
+  "X @ Sy",
+  "? @ X",
+]
+
+// `place` is a name's line and column, as a query quotes them.
+data Doubted { letter: Int, place: Text }
+
+test "a name that fits no head is refused with the first query about it, if there's one" (
+  seed: u64,
+) {
+  var rng = random.new(seed), drawing = "@ {letters[0][0]}\n\n\n\n", doubted = List<Doubted>()
+  for _ in 0..rng.below(8) {
+    letter = rng.below(letters.size)
+    for line in doubts[rng.below(doubts.size)].lines() {
+      if line.find('X') is some(column) {
+        doubted.push(Doubted {
+          letter,
+          place: "(line {drawing.lines().size + 1}, column {column + 1})",
+        })
+      }
+
+      drawing.add("{line.replace("X", spell(edit rng, [letter]))}\n")
+    }
+
+    drawing.add("\n\n\n")
+  }
+
+  // The first letter is a head's name, which a row line may use whatever else is in doubt.
+  expect refusal("{drawing}= {spell(edit rng, [0])}") == "accepted"
+
+  queries = report.make(drawing, View {}).queries
+  for letter in 1..letters.size {
+    typed = spell(edit rng, [letter])
+    reason = if doubted.first_where(name => name.letter == letter) is some(first) {
+      query = queries.first_where(query => query.contains(first.place)) else panic("it's queried")
+      "is in doubt: {query}"
+    } else {
+      "is no head's name. Spell it as in the drawing, or give a place as line/column"
+    }
+
+    expect refusal("{drawing}= {typed}") == "line {drawing.lines().size + 1}: \"{typed}\" {reason}"
+  }
+}
