@@ -54,7 +54,8 @@ None.
   Turkish ı fits neither `I` nor `i`. Marks other than accents have to match, but they too may be
   typed as part of their letter or after it.
 - On a row line, any kind of space counts as an ordinary one, but a tab is refused. `?` is nobody's
-  name. A place is two numbers in the digits 0 to 9, with no space beside the slash.
+  name, even if a `?` in the drawing is queried. A place is two numbers in the digits 0 to 9, with no
+  space beside the slash.
 - A row line's tag is all that comes before its first colon, so a colon with no tag is refused.
 - A refusal gives just one fault, even if the row lines have several.
 - Heads of a stated row that share a column are listed, and counted "from left", upper before lower.

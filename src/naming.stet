@@ -286,6 +286,19 @@ fn crowding(head: Point, readings: [Reading]) -> Query? {
   if rivals.size > 1 { :crowded(head, rivals.map(reading => reading.label)) } else { none }
 }
 
+// The names that the query is about.
+pub fn Query.labels(self) -> List<Label> {
+  claim every label: Label { result.has(label) == is_about(self, label) }
+
+  match self {
+    :torn(label, _) | :forked(label, _) | :adrift(label) | :dead_end(label) | :tangled(label) => [
+      label,
+    ]
+    :crowded(_, rivals) => rivals
+    :unlabeled(_) => []
+  }
+}
+
 pub fn Query.message(self) -> Text {
   match self {
     :torn(label, heads) => "{quote(label)} is equally close to {list_heads(heads)}. Which is it?"

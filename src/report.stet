@@ -60,7 +60,7 @@ fn survey(drawn: Sketch) -> Survey {
     }
   }
 
-  stated_rows = stated.resolve(drawn.row_lines, named.people)
+  stated_rows = stated.resolve(drawn.row_lines, named.people, named.queries)
   Survey {
     people: named.people,
     rows: stated_rows.map(row => TaggedRow { heads: row.heads, tag: row.tag }),

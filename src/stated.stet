@@ -2,7 +2,7 @@
 import ./direction
 import ./geometry { Point }
 import ./lineup { TaggedRow }
-import ./naming { Person }
+import ./naming { Person, Query }
 import ./sketch { Entry, Head, RowLine }
 import ./spelling
 
@@ -11,21 +11,27 @@ pub data StatedRow { line: Int, tag: Text?, heads: List<Point> }
 
 pub data BadEntry { line: Int, text: Text, fault: Fault }
 
-pub table Fault | words: Str {
-  empty_place   | "is a place with no head"
-  unknown_name  | "is no head's name. Spell it as in the drawing, or give a place as line/column"
-  shared_name   | "is the name of several heads. Give a place as line/column"
-  held          | "is marked *, so it can't be in a row"
-  listed_twice  | "is a head that's already listed"
-}
+pub type Fault = empty_place | unknown_name | in_doubt(Query) | shared_name | held | listed_twice
 
-pub fn BadEntry.message(self) -> Text { "line {@line}: \"{@text}\" {@fault.words}" }
+pub fn BadEntry.message(self) -> Text {
+  words: Text = match @fault {
+    :empty_place => "is a place with no head"
+    :unknown_name => "is no head's name. Spell it as in the drawing, or give a place as line/column"
+    :in_doubt(query) => "is in doubt: {query.message()}"
+    :shared_name => "is the name of several heads. Give a place as line/column"
+    :held => "is marked *, so it can't be in a row"
+    :listed_twice => "is a head that's already listed"
+  }
+
+  "line {@line}: \"{@text}\" {words}"
+}
 
 // Everyone in the sketch, by each way in which a row line can refer to them.
 type Directory { by_place: Map<Point, List<Person>>, by_key: Map<Text?, List<Person>> }
 
-// `people` already have their names, so a row line can't name a head or settle a doubt.
-pub fn resolve(row_lines: [RowLine], people: [Person]) -> List<StatedRow> {
+// `people` already have their names, so a row line can't name a head or settle a doubt. `doubts`
+// only explain a refusal.
+pub fn resolve(row_lines: [RowLine], people: [Person], doubts: [Query]) -> List<StatedRow> {
   // Each row has just the people on its line.
   claim if succeeds {
     result.size == row_lines.size
@@ -61,7 +67,7 @@ pub fn resolve(row_lines: [RowLine], people: [Person]) -> List<StatedRow> {
         listed.has(head) and every row in stated { not row.heads.has(head) }
       }
 
-      head = sole_head(entry, directory.look_up(entry)) catch fault {
+      head = sole_head(entry, directory.look_up(entry), doubts) catch fault {
         fail BadEntry { line, text: entry.text, fault }
       }
 
@@ -109,12 +115,32 @@ spec fn are_disjoint(stated: [StatedRow]) -> Bool {
   }
 }
 
-fn sole_head(entry: Entry, matches: [Person]) -> Point {
+fn sole_head(entry: Entry, matches: [Person], doubts: [Query]) -> Point {
   match matches {
-    [] => fail if entry.place is none { Fault.unknown_name } else { Fault.empty_place }
+    [] => fail if entry.place is none {
+      why_unmatched(entry.text, doubts)
+    } else {
+      Fault.empty_place
+    }
     [person] => if person.head.is_held { fail Fault.held } else { person.head.at }
     else => fail Fault.shared_name
   }
+}
+
+// The queries aren't in reading order, since those about heads with two names come later.
+fn why_unmatched(name: Str, doubts: [Query]) -> Fault {
+  key = spelling.key(name)
+  var matches = List<(Point, Query)>()
+  for query in doubts {
+    for label in query.labels() {
+      if not label.is_unknown() and spelling.key(label.text) == key {
+        matches.push((label.at, query))
+      }
+    }
+  }
+
+  (_, first) = matches.min_by(((at, _)) => (at.line, at.column)) else return :unknown_name
+  :in_doubt(first)
 }
 
 fn Directory.of(people: [Person]) -> Directory {

@@ -39,10 +39,14 @@ test "a name that fits several heads is refused, even if it's exactly the name o
 }
 
 test "a row line doesn't settle a doubtful name" {
-  expect refusal("@ Awa @\n= Awa; 1/7").starts_with("line 2: \"Awa\" is no head's name")
-  expect refusal("Sy @ Ba\n= Sy").starts_with("line 2: \"Sy\" is no head's name")
+  expect refusal("@ Awa @\n= Awa; 1/7").starts_with("line 2: \"Awa\" is in doubt")
+  expect refusal("Sy @ Ba\n= Sy").starts_with("line 2: \"Sy\" is in doubt")
   made = report.make("@ Awa @\n= 1/1; 1/7", View {})
   expect made == report.make("@ Awa @", View {}) and made.queries.size == 1
+}
+
+test "? is nobody's name on a row line, even if one is queried" {
+  expect refusal("@ ? @\n= ?").starts_with("line 2: \"?\" is no head's name")
 }
 
 test "a place has to be a head's, and a head has to be an @ that's listed once" {
