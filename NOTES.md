@@ -8,7 +8,7 @@ None.
 2. Someone with no name keeps their place, so the names after them never shift.
 3. Left and right are those of someone who looks at the print, mirrored or not.
 4. A name that's equally close to two heads is queried, and is given to neither.
-5. No name is lost in silence: each one is either given to a head or queried.
+5. No name is lost in silence: each one outside a note is either given to a head or queried.
 6. Cropping or mirroring a print never changes who has which name.
 7. An `@` that's right below another is never put in a row of the sketch without a query, unless a
    row line puts it there.
@@ -26,7 +26,8 @@ None.
 - A name may have letters, digits, single spaces or hyphens, quotes, brackets and `. , ? &`. Any
   other character that isn't a mark of the sketch is refused, with its line and column.
 - Dots with no letter or digit, as in `...` or `?...`, are refused as not being a name.
-- Columns are counted by width on screen.
+- Columns are counted by width on screen. For rule 4, a name is measured from its nearest character,
+  which may be an invisible one that it begins with.
 - Only an ordinary space after `#` lets a note hold a head, and not a tab or a no-break space. In
   the place of a note that's refused, a tab counts as one column. A line break in a note is
   reported before a head in it.
@@ -39,12 +40,13 @@ None.
 - A tie isn't settled by the other head having a name, or by its being cropped away.
 - A head with two names gets neither, and they're queried. `?` counts as a name here.
 - Queries cover the whole sketch, whatever the crop.
-- A found row steps by one line between neighbors, or by two along a slope that also has a step of one.
-  Heads at 45 degrees or steeper are never neighbors.
-- Where rows are found, these are between them: a lone head, a head halfway between two rows, two or
-  three who are scattered between two much longer rows, and children who are each on the line just
-  below a sitter's head. Those children may be any number, if they're on at most half of a row's
-  laps, or are scattered between two much longer rows.
+- A found row usually steps by one line between neighbors, or by two along a slope that also has a step
+  of one, and not at 45 degrees or steeper. Where rows are too close, it can take larger steps.
+- Where rows are found, these are usually between them: a lone head, a head halfway between two rows,
+  two or three who are scattered between two much longer rows, and children who are each on the line
+  just below a sitter's head. Those children may be any number, if they're at most half as many as
+  the sitter's row, or are scattered between two much longer rows. It's only sure within README.md's
+  limits.
 - A found row that's higher than another wherever they overlap is listed before it. Otherwise found
   rows go by their average distance from the longest one.
 - A name on a row line fits a head if it's that head's name apart from capitals and accents (U+0300
@@ -65,7 +67,8 @@ None.
 - `--rows` prints nothing for a sketch that has only `*` heads, since it has no rows. It's refused
   with any `--columns` or `--lines`, even a range that keeps everyone.
 - Someone between rows is described by the nearest person in a row of the print, and by that
-  person's place too if their name is missing or shared.
+  person's place too if their name is missing or shared. Names that differ in capitals are shared,
+  but those that differ in accents aren't.
 - Rows are found or stated before the crop, and titled after it. If the print shows nobody from any
   row, those that it does show are grouped afresh, held children included. That adds no query, and
   those rows have no tags.
