@@ -1,9 +1,9 @@
 // These tests type row lines below a drawing, and check what's printed.
 import random
-import ./canvas { Canvas, one_letter_name }
+import ./crowds { Sitter, draw_crowd, draw_view, model_titles, read_groups, type_crowd }
 import ./output
 import ./report
-import ./view { Span, View }
+import ./view { View }
 
 fn caption_of(typed: Str) -> List<Text> { output.sentences(report.make(typed, View {}).text) }
 
@@ -91,44 +91,15 @@ test "a draft has a name only if it fits just one head, and prints it as a capti
 
 // The tests below draw a crowd of any shape, and put its people into rows at random.
 
-// `row` counts from the back, and is none for someone who's on no row line.
-data Sitter { at: Point, is_held: Bool, name: Text?, row: Int? }
+// The crowd and each row are in reading order, and the rows are from the back. `typed` has a line
+// for each row, from `first_row_line` on.
+data Sitting { crowd: List<Sitter>, rows: List<List<Sitter>>, first_row_line: Int, typed: Text }
 
-// The sitters are in reading order. `typed` has a line for each row, from `first_row_line` on.
-data Sitting { sitters: List<Sitter>, row_count: Int, first_row_line: Int, typed: Text }
+fn place_of(sitter: Sitter) -> Text { "{sitter.at.line}/{sitter.at.column}" }
 
-// Many heads are right below others, and some names are missing or shared.
-fn draw_sitters(edit rng: random.Rng) -> List<Sitter> {
-  var sitters = List<Sitter>()
-  (height, width) = (rng.between(1, 8), rng.between(1, 8))
-  for number in 1..=rng.between(1, 16) {
-    at = Point { line: rng.between(1, height), column: 4 * rng.between(1, width) }
-    if sitters.any(other => other.at == at) { continue }
-    name: Text? = match rng.below(6) {
-      0 => none
-      1 => one_letter_name(0)
-      else => one_letter_name(number)
-    }
-
-    sitters.push(Sitter { at, is_held: number > 1 and rng.chance(0.2), name, row: none })
-  }
-
-  sitters.sorted_by(sitter => (sitter.at.line, sitter.at.column))
-}
-
-fn type_drawing(sitters: [Sitter]) -> Text {
-  var canvas = Canvas {}
-  for sitter in sitters {
-    canvas.write(sitter.at, "{if sitter.is_held { "*" } else { "@" }}{sitter.name else ""}")
-  }
-
-  "{canvas.typed()}\n"
-}
-
-fn Sitter.place(self) -> Text { "{@at.line}/{@at.column}" }
-
-fn Sitter.name_or_place(self, sitters: [Sitter]) -> Text {
-  if sitters.count(other => other.name == @name) == 1 { @name else @place() } else { @place() }
+fn name_or_place(sitter: Sitter, crowd: [Sitter]) -> Text {
+  is_shared = crowd.count(other => other.name == sitter.name) > 1
+  if sitter.name is some(name) and not is_shared { name } else { place_of(sitter) }
 }
 
 fn tag_of(row: Int) -> Text? {
@@ -136,108 +107,57 @@ fn tag_of(row: Int) -> Text? {
 }
 
 fn draw_sitting(edit rng: random.Rng) -> Sitting {
-  var sitters = draw_sitters(edit rng), row_count = 0
-  var order = List.filled_by(sitters.size, index => index).filter(i => not sitters[i].is_held)
-  rng.shuffle(edit order)
-  var typed = type_drawing(sitters)
+  var crowd = draw_crowd(edit rng, :in_files), rows = List<List<Sitter>>()
+  crowd[rng.below(crowd.size)].is_held = false  // A row line needs someone.
+  var unheld = crowd.filter(sitter => not sitter.is_held), typed = type_crowd(crowd)
+  rng.shuffle(edit unheld)
   first_row_line = typed.lines().size + 1
-  for index in order {
-    if row_count > 0 and rng.chance(0.2) { continue }
-    if row_count == 0 or rng.chance(0.3) {
-      typed.add(if row_count == 0 { "=" } else { "\n=" })
-      if tag_of(row_count) is some(tag) { typed.add(" {tag}:") }
-      row_count += 1
+  for sitter in unheld {
+    if rows.size > 0 and rng.chance(0.2) { continue }
+    if rows.is_empty() or rng.chance(0.3) {
+      typed.add(if rows.is_empty() { "=" } else { "\n=" })
+      if tag_of(rows.size) is some(tag) { typed.add(" {tag}:") }
+      rows.push([])
     }
 
-    sitters[index].row = row_count - 1
-    sitter = sitters[index]
-    entry = if rng.chance(0.3) { sitter.place() } else { sitter.name_or_place(sitters) }
+    rows[rows.size - 1].push(sitter)
+    entry = if rng.chance(0.3) { place_of(sitter) } else { name_or_place(sitter, crowd) }
     typed.add("{" ".repeat(rng.below(3))}{entry}{" ".repeat(rng.below(3))};")
   }
 
-  Sitting { sitters, row_count, first_row_line, typed }
-}
-
-// The crop always keeps someone.
-fn draw_view(edit rng: random.Rng, sitters: [Sitter]) -> View {
-  is_mirrored = rng.chance(0.5)
-  if rng.chance(0.3) { return View { is_mirrored } }
-  kept = sitters[rng.below(sitters.size)].at
-  View {
-    columns: Span { first: rng.between(1, kept.column), last: rng.between(kept.column, 32) },
-    lines: Span { first: rng.between(1, kept.line), last: rng.between(kept.line, 8) },
-    is_mirrored,
-  }
-}
-
-fn Sitter.is_in(self, view: View) -> Bool {
-  view.columns.first <= @at.column <= (view.columns.last else @at.column)
-    and view.lines.first <= @at.line <= (view.lines.last else @at.line)
-}
-
-fn Sitter.seen_column(self, view: View) -> Int {
-  if view.is_mirrored { -@at.column } else { @at.column }
-}
-
-// Returns each place in the key, with who has it. The plan says which head each number is.
-fn read_key(printed: Str, shown: [Sitter], view: View) -> List<(Text, List<Sitter>)> {
-  as_seen = shown.sorted_by(sitter => (sitter.at.line, sitter.seen_column(view)))
-  numbers = output.numbers_in_plan(printed)
-  output.entries_in_key(printed)
-    .chunks_by(entry => entry.place)
-    .map(
-      entries => (
-        entries[0].place,
-        entries.map(entry => as_seen[numbers.find(entry.number) else panic("it's in the plan")]),
-      )
-    )
-}
-
-fn is_description(place: Str) -> Bool {
-  ["in front", "behind", "to the"].any(side => place.starts_with(side))
-}
-
-fn model_title(index: Int, count: Int) -> Text? {
-  if count == 1 { return none }
-  if index == count - 1 { return "front row" }
-  match index {
-    0 => "back row"
-    1 => if count == 3 { "middle row" } else { "2nd row from the back" }
-    2 => "3rd row from the back"
-    else => "{index + 1}th row from the back"
-  }
+  in_reading_order = rows.map(row => crowd.filter(sitter => row.has(sitter)))
+  Sitting { crowd, rows: in_reading_order, first_row_line, typed }
 }
 
 test "everyone in the print who's on a row line is in that row, and nobody else is" (seed: u64) {
   var rng = random.new(seed)
   sitting = draw_sitting(edit rng)
-  view = draw_view(edit rng, sitting.sitters)
+  view = draw_view(edit rng, sitting.crowd)
   printed = report.make(sitting.typed, view).text
-  shown = sitting.sitters.filter(sitter => sitter.is_in(view))
+  shown = sitting.crowd.filter(sitter => sitter.is_in(view))
   from_left = shown.sorted_by(sitter => (sitter.seen_column(view), sitter.at.line))
-  expected = List
-    .filled_by(sitting.row_count, row => from_left.filter(sitter => sitter.row == row))
+  expected = sitting.rows
+    .map(row => from_left.filter(sitter => row.has(sitter)))
     .filter(row => not row.is_empty())
   if expected.is_empty() {
     // They're grouped afresh, as they would be if the sketch had no rows at all.
-    all_held = type_drawing(sitting.sitters).replace("@", "*")
+    all_held = type_crowd(sitting.crowd).replace("@", "*")
     expect printed == report.make(all_held, view).text
     return
   }
 
-  groups = read_key(printed, shown, view)
-  expect groups.filter(((place, _)) => not is_description(place)).map(((_, row)) => row) == expected
-  expect output.names_in_caption(printed) == groups
-    .flat_map(((_, group)) => group)
-    .map(sitter => copy (sitter.name else "[unidentified]"))
+  groups = read_groups(printed, sitting.crowd, view)
+  expect groups.filter(group => group.is_row()).map(row => row.members) == expected
+  expect output.names_in_caption(printed)
+    == groups.flat_map(group => group.members).map(sitter => sitter.printed_name())
   expect output.names_in_caption(printed).size == shown.size
 
   // Each row keeps its own tag, whichever title the crop leaves it with.
   sentences = output.sentences(printed)
-  for index, row in expected {
-    tag = tag_of(row[0].row else panic("they're in a row"))
-    place = [model_title(index, expected.size), tag].filter_map(part => part).join(", ")
-    expect groups[index].0 == place and sentences[index].lower_ascii().starts_with(place)
+  for index, title in model_titles(expected.size) {
+    row = sitting.rows.find_where(row => row.has(expected[index][0])) else panic("it's stated")
+    place = [title, tag_of(row) else ""].filter(part => not part.is_empty()).join(", ")
+    expect groups[index].place == place and sentences[index].lower_ascii().starts_with(place)
   }
 }
 
@@ -246,17 +166,18 @@ test "just the unlisted heads and then the rows out of order are queried, last, 
 ) {
   var rng = random.new(seed), expected = List<Text>()
   sitting = draw_sitting(edit rng)
-  for sitter in sitting.sitters.filter(sitter => not sitter.is_held and sitter.row is none) {
+  for sitter in sitting.crowd {
+    if sitter.is_held or sitting.rows.any(row => row.has(sitter)) { continue }
     expected.push(
       "the head at line {sitter.at.line}, column {sitter.at.column} is in no stated row. Add it to "
         + "one, or mark it *."
     )
   }
 
-  for row in 1..sitting.row_count {
+  for row in 1..sitting.rows.size {
     // These are in reading order, so each runs from its top head to its bottom one.
-    own = sitting.sitters.filter(sitter => sitter.row == row).map(sitter => sitter.at.line)
-    before = sitting.sitters.filter(sitter => sitter.row == row - 1).map(sitter => sitter.at.line)
+    own = sitting.rows[row].map(sitter => sitter.at.line)
+    before = sitting.rows[row - 1].map(sitter => sitter.at.line)
     if own[0] < before[0] and own[own.size - 1] < before[before.size - 1] {
       line = sitting.first_row_line + row
       expected.push(
@@ -266,7 +187,7 @@ test "just the unlisted heads and then the rows out of order are queried, last, 
   }
 
   // A far name makes another query.
-  view = draw_view(edit rng, sitting.sitters)
+  view = draw_view(edit rng, sitting.crowd)
   printed = report.make("{sitting.typed}\n\n\nSy", view).queries
   expect printed[0].starts_with("\"Sy\"") and printed[1..] == expected
 }
@@ -274,11 +195,10 @@ test "just the unlisted heads and then the rows out of order are queried, last, 
 test "a draft of stated rows has the same rows and tags, in the caption's order" (seed: u64) {
   var rng = random.new(seed), expected = ""
   sitting = draw_sitting(edit rng)
-  for row in 0..sitting.row_count {
-    entries = sitting.sitters
-      .filter(sitter => sitter.row == row)
+  for row in 0..sitting.rows.size {
+    entries = sitting.rows[row]
       .sorted_by(sitter => sitter.at.column)
-      .map(sitter => sitter.name_or_place(sitting.sitters))
+      .map(sitter => name_or_place(sitter, sitting.crowd))
     start = if tag_of(row) is some(tag) { "= {tag}: " } else { "= " }
     expected.add("{start}{entries.join("; ")}\n")
   }
@@ -298,8 +218,8 @@ test "adding a sketch's draft below it changes neither the caption nor the key o
   seed: u64,
 ) {
   var rng = random.new(seed)
-  sitters = draw_sitters(edit rng)
-  expect_draft_to_change_nothing(type_drawing(sitters), draw_view(edit rng, sitters))
+  crowd = draw_crowd(edit rng, :in_files)
+  expect_draft_to_change_nothing(type_crowd(crowd), draw_view(edit rng, crowd))
 }
 
 const scraps: List<Text> = [
