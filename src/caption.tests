@@ -1,14 +1,9 @@
-import ./lineup
-import ./naming
-import ./sections
-import ./sketch
+import ./output
+import ./report
 import ./view { View }
 
 fn caption(drawing: [Str]) -> List<Text> {
-  drawn = sketch.read(drawing.join("\n"))
-  found = lineup.untagged(lineup.rows_in_sketch(drawn.heads))
-  figures = lineup.arrange(naming.attach(drawn).people, found, View {})
-  write(sections.divide(figures)).lines().map(line => "{line}")
+  output.sentences(report.make(drawing.join("\n"), View {}).text)
 }
 
 test "one person, and one row" {

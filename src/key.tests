@@ -1,15 +1,8 @@
-import ./lineup
-import ./naming
-import ./sections
-import ./sketch
+import ./output
+import ./report
 import ./view { View }
 
-fn key(drawing: [Str]) -> Text {
-  drawn = sketch.read(drawing.join("\n"))
-  found = lineup.untagged(lineup.rows_in_sketch(drawn.heads))
-  figures = lineup.arrange(naming.attach(drawn).people, found, View {})
-  write(sections.divide(figures))
-}
+fn key(drawing: [Str]) -> Text { output.key_in(report.make(drawing.join("\n"), View {}).text) }
 
 test "the key has a plan of the heads, and a line for each" {
   expect key(["          @ Koné", "   @", "", "", "Sy @      @ Ba", "   * Awa"]) == """

@@ -1,10 +1,16 @@
-// Helpers that read the printed caption and key back. They expect each name to be one word.
+// Helpers that read the printed caption and key back. Those that pick out names expect each to be
+// one word.
 
 // `place` is empty in a print's only row.
 pub data Entry { number: Text, name: Text, place: Text }
 
 pub fn sentences(printed: Str) -> List<Text> {
   printed.cut_text("\n\n").0.lines().map(line => "{line}")
+}
+
+// Returns all that follows the caption, from the key's title on.
+pub fn key_in(printed: Str) -> Text {
+  printed.cut_text("\n\n").1 else panic("a blank line ends the caption")
 }
 
 pub fn names_in(sentence: Str) -> List<Text> {
