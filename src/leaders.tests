@@ -1,8 +1,192 @@
-// These tests draw leaders of any shape among other people, and check who ends up with each name.
 import random
+import server/scenarios { CommandResult, run_command }
 import ./canvas { Canvas, one_letter_name }
-import ./naming
+import ./main { with_tool }
+import ./naming { asked, names }
 import ./sketch
+
+fn drawn(lines: [Str]) -> Text { lines.join("\n") }
+
+const leaders_to_one_head: List<Text> = [
+  "Awa--------@",
+  "@ -------- Awa",
+  "Awa - - - - @",
+  drawn(["Awa", " |", " |", " |", " @"]),
+  drawn(["    @", "   /", "  /", " /", "Awa"]),
+  drawn(["Awa", `  \`, `    \`, `      \`, "       @"]),
+  drawn(["Awa", `  \`, `   \`, "   |", "   @"]),
+  drawn(["Awa -----+", "         |", "         +----@"]),
+  drawn([`Awa -----\`, "          @"]),
+]
+
+test "a leader line carries a name to a far head, in any direction" {
+  text = each(leaders_to_one_head)
+  expect names(text) == "Awa"
+  expect asked(text).is_empty()
+}
+
+test "a leader wins over a nearer head, and ignores those that it passes" {
+  text = drawn(["@ Awa", "   |", "  @|@", "   |", "   @"])
+  expect names(text) == "_, _, _, Awa"
+  expect asked(text).is_empty()
+}
+
+test "leaders side by side stay apart" {
+  expect names(drawn(["Sy ---+", "Ba --+|", "     ||", "     @@"])) == "Ba, Sy"
+  expect names(drawn(["Sy  Ba  Ly", `  \ |  /`, "   @@ @"])) == "Sy, Ba, Ly"
+  expect names(drawn(["Sy ------@", "Ba --------@"])) == "Sy, Ba"
+}
+
+test "a leader that ends between two heads is queried" {
+  text = drawn([" Awa", "  |", "@   @"])
+  expect names(text) == "_, _"
+  expect asked(text) == [
+    "the leader from \"Awa\" (line 1, column 2) could lead to the heads at line 3, column 1 "
+      + "and at line 3, column 5. Which is it?",
+  ]
+}
+
+test "a broken leader is queried at both ends, and its name isn't given to the head beside it" {
+  expect names("@ Awa ---        ---@") == "_, _"
+  expect asked("@ Awa ---        ---@") == [
+    "the leader from \"Awa\" (line 1, column 3) reaches no head. Whose name is it?",
+    "the leader at line 1, column 18 reaches no name. Which is it for?",
+  ]
+}
+
+test "leaders that cross are queried" {
+  text = drawn(["      Sy", "      |", "Ba ---+--- @", "      |", "      @"])
+  expect names(text) == "_, _"
+  expect asked(text) == [
+    "\"Sy\" (line 1, column 7) shares a leader, or has more than one. Whose name is it?",
+    "\"Ba\" (line 3, column 1) shares a leader, or has more than one. Whose name is it?",
+  ]
+}
+
+test "a name on two leaders, or a head that's named both ways, is queried" {
+  expect names("@--Awa--@") == "_, _"
+  expect names("Sy ---@ Awa") == "_"
+  expect asked(each("@--Awa--@", "Sy ---@ Awa")).size == 1
+}
+
+test "a leader that stops any shorter than it may is queried" {
+  expect names(each("Awa ----  @", drawn(["Awa ----", "         @"]))) == "Awa"
+  text =
+    each("Awa ----   @", drawn(["Awa ----", "          @"]), drawn(["Awa ----", "", "        @"]))
+  expect names(text) == "_"
+  expect asked(text)
+    == ["the leader from \"Awa\" (line 1, column 1) reaches no head. Whose name is it?"]
+}
+
+test "a leader may end at a corner" {
+  text = each(drawn(["Awa ------+", "          @"]), drawn(["Awa", " +------@"]))
+  expect names(text) == "Awa"
+  expect asked(text).is_empty()
+}
+
+test "a leader that ends at a corner may stop short like any other" {
+  text = drawn(["@  Awa", "      +------@"])
+  expect names(text) == "_, Awa"
+  expect asked(text).is_empty()
+  expect names(drawn(["Awa ------+", "           @"])) == "Awa"
+}
+
+test "a leader that ends in a bend leads only onward, past a head, a name or another leader" {
+  (text, expected) = each(
+    (drawn(["       @", `Awa ----\`, "         @"]), "_, Awa"),
+    (drawn(["         @", "Awa ----/", "       @"]), "Awa, _"),
+    (drawn(["@", ` \---- Awa`, "  @"]), "Awa, _"),
+    (drawn(["  @", " /---- Awa", "@"]), "_, Awa"),
+    (drawn(["Awa", `   \--------@`, "    Sy @"]), "Awa, Sy"),
+    (drawn([`Sy ------\`, `Ba ---\   @`, "       @"]), "Sy, Ba"),
+  )
+  expect names(text) == expected
+  expect asked(text).is_empty()
+}
+
+test "a leader that ends in a bend doesn't name the head that it turns away from" with scenarios {
+  with_tool(() => {
+    typed = "@ Sy   @      @ Ly\n\nAwa ----\\\n\n\n@ Ba       @         @ Ami\n"
+    expect run_command("", input: typed) == CommandResult {
+      exit_code: 1,
+      stdout: """
+        Back row, left to right: Sy, [unidentified], Ly.
+        Front row, left to right: Ba, [unidentified], Ami.
+
+        Key
+
+          1      2      3
+
+
+
+
+          4          5         6
+
+        1  Sy              back row
+        2  [unidentified]  back row
+        3  Ly              back row
+        4  Ba              front row
+        5  [unidentified]  front row
+        6  Ami             front row
+
+        """,
+      stderr: "query: the leader from \"Awa\" (line 3, column 1) reaches no head. Whose name is "
+        + "it?\n",
+    }
+  })
+}
+
+test "a leader that ends in a bend isn't queried over a head that it turns away from"
+    with scenarios {
+  with_tool(() => {
+    typed = "Sy @      @ Ba\n\nAwa -------\\\n            @      @ Ami\n"
+    expect run_command("", input: typed) == CommandResult {
+      stdout: """
+        Back row, left to right: Sy, Ba.
+        Front row, left to right: Awa, Ami.
+
+        Key
+
+          1      2
+
+
+                   3      4
+
+        1  Sy   back row
+        2  Ba   back row
+        3  Awa  front row
+        4  Ami  front row
+
+        """,
+    }
+  })
+}
+
+test "no other bend gives a name to the head that it turns away from" {
+  text = each(
+    drawn(["       @", `Awa ----\`, `         \`]),
+    drawn(["        @", "", `Awa ---- \`]),
+    drawn(["       @", "", `Awa ---+\`]),
+    drawn(["        @", "Awa ----|", "        |"]),
+    drawn(["Awa", " |", "@|", ` \`]),
+    drawn(["Awa", `  \`, `   \---`, "    @"]),
+    drawn(["Awa", `  \`, "  @-"]),
+  )
+  expect names(text) == "_"
+  expect asked(text) is [query] and query.ends_with("reaches no head. Whose name is it?")
+}
+
+test "a leader that touches one head and goes on to another is queried" {
+  text = each(
+    drawn(["Awa ---@", `       \`, "        @"]),
+    drawn(["       @", `Awa ----\`, `         \`, "          @"]),
+    drawn(["        @", "Awa ----|", "        @"]),
+  )
+  expect names(text) == "_, _"
+  expect asked(text) is [query] and query.contains("could lead to")
+}
+
+// The tests below draw leaders of any shape among other people, and check who gets each name.
 
 // One person's head, name and leader. The strokes run from the name to the head, and the tips are
 // the places that the first and the last of them point at, or their own places if they're corners.

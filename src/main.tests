@@ -1,8 +1,13 @@
-// These tests run the real main on a simulated machine.
+// These tests run the real main on a simulated machine, to check its input, options and exit codes.
+// A rule's own tests are with its module, and those that run the command use the two helpers here.
 import server/scenarios { CommandResult, run_command, start_command, write_file }
 
-fn with_tool(scene: fn()) {
+pub fn with_tool(scene: fn()) {
   scenarios.run(main, autostart: false, files: [("pair", "@ Sy  @ Ba\n")], scene)
+}
+
+pub fn refused(message: Str) -> CommandResult {
+  CommandResult { exit_code: 2, stderr: "caption: {message}\n" }
 }
 
 test "the sketch comes from a file or from standard input" with scenarios {
@@ -123,10 +128,6 @@ test "the example in README.md has the captions that it shows" with scenarios {
       In front of Awa Traoré: Ali.
       """
   })
-}
-
-fn refused(message: Str) -> CommandResult {
-  CommandResult { exit_code: 2, stderr: "caption: {message}\n" }
 }
 
 test "a sketch that can't be read prints no caption, and exits with 2" with scenarios {
@@ -495,64 +496,6 @@ test "a name that's refused is quoted as it was typed" with scenarios {
       == refused("line 2: \"NENE\" is a head that's already listed")
     expect run_command("", input: "@ Ba      @ Awa     @ Ba\n= awa; ba; 1/21\n")
       == refused("line 2: \"ba\" is the name of several heads. Give a place as line/column")
-  })
-}
-
-test "a leader that ends in a bend doesn't name the head that it turns away from" with scenarios {
-  with_tool(() => {
-    typed = "@ Sy   @      @ Ly\n\nAwa ----\\\n\n\n@ Ba       @         @ Ami\n"
-    expect run_command("", input: typed) == CommandResult {
-      exit_code: 1,
-      stdout: """
-        Back row, left to right: Sy, [unidentified], Ly.
-        Front row, left to right: Ba, [unidentified], Ami.
-
-        Key
-
-          1      2      3
-
-
-
-
-          4          5         6
-
-        1  Sy              back row
-        2  [unidentified]  back row
-        3  Ly              back row
-        4  Ba              front row
-        5  [unidentified]  front row
-        6  Ami             front row
-
-        """,
-      stderr: "query: the leader from \"Awa\" (line 3, column 1) reaches no head. Whose name is "
-        + "it?\n",
-    }
-  })
-}
-
-test "a leader that ends in a bend isn't queried over a head that it turns away from"
-    with scenarios {
-  with_tool(() => {
-    typed = "Sy @      @ Ba\n\nAwa -------\\\n            @      @ Ami\n"
-    expect run_command("", input: typed) == CommandResult {
-      stdout: """
-        Back row, left to right: Sy, Ba.
-        Front row, left to right: Awa, Ami.
-
-        Key
-
-          1      2
-
-
-                   3      4
-
-        1  Sy   back row
-        2  Ba   back row
-        3  Awa  front row
-        4  Ami  front row
-
-        """,
-    }
   })
 }
 
