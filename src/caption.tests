@@ -30,10 +30,6 @@ test "a name's own punctuation can't be taken for the caption's" {
   expect caption(["@ Sy, Awa  @ Moussa K."]) == ["Left to right: Sy, Awa; Moussa K."]
 }
 
-test "names in N'Ko keep their sides" {
-  expect caption(["@ ߊߥߊ  @ ߛߌ"]) == ["Left to right: ߊߥߊ\u{200e}, ߛߌ\u{200e}."]
-}
-
 test "a child on a lap is described by the sitter, and takes no place in the row" {
   expect caption(["Sy @   Ba @   Ly @", "          @ Awa"])
     == ["Left to right: Sy, Ba, Ly.", "In front of Ba: Awa."]

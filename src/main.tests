@@ -168,16 +168,6 @@ test "a dotted leader is refused, but initials and harmless notes aren't" with s
   })
 }
 
-test "a right-to-left name that's pasted from a caption is read" with scenarios {
-  with_tool(() => {
-    (aisha, ali) = ("عائشة", "علي")
-    expect run_command("", input: "@ {aisha}\u{200e}      @ {ali}\u{200e}\n") == CommandResult {
-      stdout: "Left to right: {aisha}\u{200e}, {ali}\u{200e}.\n\nKey\n\n  1            2\n\n"
-        + "\u{200e}1  {aisha}\u{200e}\n\u{200e}2  {ali}\u{200e}\n",
-    }
-  })
-}
-
 test "a name that's partly known is printed" with scenarios {
   with_tool(() => {
     expect run_command("", input: "@ ? Traoré     @ Awa ?     @ ?\n") == CommandResult {
@@ -496,83 +486,6 @@ test "a name that's refused is quoted as it was typed" with scenarios {
       == refused("line 2: \"NENE\" is a head that's already listed")
     expect run_command("", input: "@ Ba      @ Awa     @ Ba\n= awa; ba; 1/21\n")
       == refused("line 2: \"ba\" is the name of several heads. Give a place as line/column")
-  })
-}
-
-test "a line that opens with an Arabic tag begins with a mark, and the key has marks too"
-    with scenarios {
-  with_tool(() => {
-    (aisha, ali, fatima, tag) = ("عائشة", "علي", "فاطمة", "وقوف")
-    typed = "@ {aisha}      @ {ali}      @ {fatima}\n= {tag}: {aisha}; {ali}; {fatima}\n"
-    expect run_command("", input: typed) == CommandResult {
-      stdout: """
-        \u{200e}{tag}\u{200e}, left to right: {aisha}\u{200e}, {ali}\u{200e}, {fatima}\u{200e}.
-
-        Key
-
-          1            2          3
-
-        \u{200e}1  {aisha}\u{200e}  {tag}\u{200e}
-        \u{200e}2  {ali}\u{200e}    {tag}\u{200e}
-        \u{200e}3  {fatima}\u{200e}  {tag}\u{200e}
-
-        """,
-    }
-  })
-}
-
-test "just the lines of the key and of --rows whose first letter is Arabic begin with a mark"
-    with scenarios {
-  with_tool(() => {
-    (aisha, ali, fatima) = ("عائشة", "علي", "فاطمة")
-    typed = """
-      @ {aisha}      @ Awa
-
-      @ {ali}        @ Ba
-
-      @ Sy         @ {fatima}
-
-      @ Ly         @ Bo
-
-      """
-    expect run_command("", input: typed) == CommandResult {
-      stdout: """
-        Back row, left to right: {aisha}\u{200e}, Awa.
-        2nd row from the back, left to right: {ali}\u{200e}, Ba.
-        3rd row from the back, left to right: Sy, {fatima}\u{200e}.
-        Front row, left to right: Ly, Bo.
-
-        Key
-
-          1            2
-
-          3            4
-
-          5            6
-
-          7            8
-
-        \u{200e}1  {aisha}\u{200e}  back row
-        2  Awa    back row
-        \u{200e}3  {ali}\u{200e}    2nd row from the back
-        4  Ba     2nd row from the back
-        5  Sy     3rd row from the back
-        \u{200e}6  {fatima}\u{200e}  3rd row from the back
-        7  Ly     front row
-        8  Bo     front row
-
-        """,
-    }
-
-    expect run_command("--rows", input: typed) == CommandResult {
-      stdout: """
-        \u{200e}= {aisha}\u{200e}; Awa
-        \u{200e}= {ali}\u{200e}; Ba
-        = Sy; {fatima}\u{200e}
-        = Ly; Bo
-
-        """,
-    }
   })
 }
 

@@ -1,11 +1,17 @@
 // Helpers that read the printed caption and key back. Those that pick out names expect each to be
 // one word.
+import ./report
+import ./view { View }
 
 // `place` is empty in a print's only row.
 pub data Entry { number: Text, name: Text, place: Text }
 
 pub fn sentences(printed: Str) -> List<Text> {
   printed.cut_text("\n\n").0.lines().map(line => "{line}")
+}
+
+pub fn caption_of(typed: Str, view: View = View {}) -> List<Text> {
+  sentences(report.make(typed, view).text)
 }
 
 // Returns all that follows the caption, from the key's title on.

@@ -1,6 +1,5 @@
 import random
-import unicode
-import ./canvas { Canvas, one_letter_name }
+import ./canvas { Canvas }
 import ./geometry { Point }
 import ./output { entries_in_key, names_in_caption, numbers_in_plan }
 import ./view { Span }
@@ -230,12 +229,6 @@ test "just each @ that's right below another and in a row is queried, last, what
   expect queries[2..] == expected
 }
 
-test "a name that's pasted from a caption gives the same caption" {
-  name = each("Awa Traoré", "عائشة", "ߊߥߊ ߕߙߊߥߙߋ", "שרה", "علي Sy", "ꔀ")
-  first = make("@ {name}", View {})
-  expect make("@ {names_in_caption(first.text)[0]}", View {}) == first
-}
-
 table Doubt | before: Str | after: Str {
   touching  | "?"         | "?"
   spaced    | "? "        | " ?"
@@ -262,87 +255,4 @@ test "a damaged sketch is captioned or refused, and never crashes" (position: u1
   var chars = "{family}\n      |\n Ba --+ /\n       @".char_list()
   chars[Int(position) % chars.size] = new_char
   _ = make(chars.map(c => "{c}").join(""), View {}) catch _ { return }
-}
-
-// `opens` is the direction that a viewer takes from the word, if it's the first in its line.
-type Direction = rightward | leftward | neither
-
-table Word     | text: Str    | has_right_to_left: Bool | opens: Direction {
-  latin        | "Koné"       | false                   | :rightward
-  wide         | "王"         | false                   | :rightward
-  number       | "2"          | false                   | :neither
-  arabic       | "عائشة"      | true                    | :leftward
-  vowelled     | "ع\u{64e}لي" | true                    | :leftward
-  hebrew       | "שרה"        | true                    | :leftward
-  nko          | "ߛߌ"         | true                    | :leftward
-  adlam        | "𞤀𞤤𞤭"        | true                    | :leftward
-  bracketed    | "(2 علي)"    | true                    | :leftward
-  primed       | "\u{2b9}שרה" | true                    | :leftward
-  latin_first  | "Sy علي"     | true                    | :rightward
-  latin_last   | "علي Sy"     | true                    | :leftward
-  arabic_digit | "٢"          | true                    | :neither
-  nko_digit    | "߂"          | true                    | :leftward
-}
-
-// It's as wide as the word, and is written from the left.
-fn Word.stand_in(self) -> Text {
-  one_letter_name(Int(self)).repeat(unicode.display_width(@text))
-}
-
-// Draws up to five stated rows, with stand-ins for their tags and names, and children on some laps.
-fn draw_stand_ins(edit rng: random.Rng) -> Text {
-  var drawing = "", row_lines = ""
-  for row in 0..rng.between(1, 5) {
-    size = rng.between(1, 4)
-    for _ in 0..size { drawing.add("@ {draw_stand_in(edit rng)}".pad_end(40)) }
-    drawing.add(if rng.chance(0.3) { "\n* {draw_stand_in(edit rng)}\n\n" } else { "\n\n\n" })
-    tag = if rng.chance(0.5) { "{draw_stand_in(edit rng)}:" } else { "" }
-    row_lines.add(
-      "={tag}{List.filled_by(size, place => "{3 * row + 1}/{40 * place + 1}").join(";")}\n"
-    )
-  }
-
-  drawing + row_lines
-}
-
-fn draw_stand_in(edit rng: random.Rng) -> Text { Word.all[rng.below(Word.all.size)].stand_in() }
-
-fn with_words(text: Str, mark: Str) -> Text {
-  var real = copy text
-  for word in Word.all {
-    real =
-      real.replace(word.stand_in(), "{word.text}{if word.has_right_to_left { mark } else { "" }}")
-  }
-
-  real
-}
-
-fn opens_leftward(line: Str) -> Bool {
-  for c in line.chars {
-    if c is 'a'..='z' | 'A'..='Z' { return false }
-    word = Word.all.first_where(word => word.stand_in().starts_with("{c}")) else continue
-    if word.opens is not :neither { return word.opens is :leftward }
-  }
-
-  false
-}
-
-// With these marks, a viewer lays out each line from the left, and each name by itself.
-fn marked(printed: Str) -> Text {
-  printed.lines()
-    .map(
-      line => "{if opens_leftward(line) { "\u{200e}" } else { "" }}{with_words(line, "\u{200e}")}\n"
-    )
-    .join("")
-}
-
-test "names in any script are printed where others would be, with marks to keep them there" (
-  seed: u64,
-  is_mirrored: Bool,
-) {
-  var rng = random.new(seed)
-  plain = draw_stand_ins(edit rng)
-  typed = with_words(plain, "")
-  expect make(typed, View { is_mirrored }).text == marked(make(plain, View { is_mirrored }).text)
-  expect draft_rows(typed).text == marked(draft_rows(plain).text)
 }

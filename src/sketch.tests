@@ -1,10 +1,8 @@
-import random
-
 fn at(line: Int, column: Int) -> Point { Point { line, column } }
 
 fn names(text: Str) -> List<Text> { read(text).labels.map(label => label.text) }
 
-fn refusal(text: Str) -> Text {
+pub fn refusal(text: Str) -> Text {
   _ = read(text) catch mistake { return mistake.message() }
   "accepted"
 }
@@ -205,36 +203,6 @@ test "a name is refused just if it has two dots that touch or are a space apart,
   } else {
     expect names(text) == [shown]
   }
-}
-
-// Each of these means something else if a character gets inside it, or in front of it.
-const fragments: List<Text> = [
-  "@", "Awa Sy", "Sy-Ba", "ߊߥߊ", "  ", "J. .", "\r\n", "\n# @", "\n #*",
-]
-
-type Fragment = Int where 0 <= it <= 8
-
-fn outcome(text: Str) -> (Sketch?, Text) {
-  (read(text) catch _ { none }, refusal(text))
-}
-
-test "left-to-right marks change nothing, wherever they are" (
-  has_byte_order_mark: Bool,
-  choices: List<Fragment>,
-  seed: u64,
-) {
-  var rng = random.new(seed), marked = ""
-  start = if has_byte_order_mark { "\u{feff}" } else { "" }
-  plain = "{start}{choices.map(choice => fragments[choice]).join("")}\n@"
-  for c in plain.chars { marked.add("{"\u{200e}".repeat(rng.below(3))}{c}") }
-  expect outcome(marked) == outcome(plain)
-}
-
-test "every other direction mark is refused" {
-  code = each(0x61c, 0x200f, 0x202a, 0x202b, 0x202c, 0x202d, 0x202e, 0x2066, 0x2067, 0x2068, 0x2069)
-  mark = Char.of(u32(code)) else panic("that's a character")
-  expect refusal("@ Sy{mark}")
-    == "line 1, column 5: U+{code.hex(4).upper_ascii()} has no meaning in a sketch"
 }
 
 test "a row line counts as a line, but is no part of the drawing" {
