@@ -1,9 +1,10 @@
 // Helpers that draw a crowd of any shape and a print of it, and read its groups back from the key.
-// They're a plain model, which calls none of the code that it checks.
+// Only `print_crowd` calls the code that they check.
 import random
 import ./canvas { Canvas, one_letter_name }
 import ./geometry { Point }
 import ./output
+import ./report
 import ./view { Span, View }
 
 pub data Sitter { at: Point, is_held: Bool, name: Text? }
@@ -54,6 +55,10 @@ pub fn type_crowd(crowd: [Sitter]) -> Text {
   "{canvas.typed()}\n"
 }
 
+pub fn print_crowd(crowd: [Sitter], view: View) -> Text {
+  report.make(type_crowd(crowd), view).text
+}
+
 // The crop always keeps someone.
 pub fn draw_view(edit rng: random.Rng, crowd: [Sitter]) -> View {
   is_mirrored = rng.chance(0.5)
@@ -93,6 +98,10 @@ pub fn read_groups(printed: Str, crowd: [Sitter], view: View) -> List<Group> {
       entry => as_seen[numbers.find(entry.number) else panic("the plan has each number")]
     ),
   })
+}
+
+pub fn groups_in(crowd: [Sitter], view: View) -> List<Group> {
+  read_groups(print_crowd(crowd, view), crowd, view)
 }
 
 // Any other group is described by someone near.

@@ -33,83 +33,6 @@ test "a query leaves a placeholder, and exits with 1" with scenarios {
   })
 }
 
-test "every query is printed, even for a part that's cropped away" with scenarios {
-  with_tool(() => {
-    result = run_command("--lines 1-1", input: "@ Ly\n\n\n@ Sy @\n\n\nBa")
-    expect result.exit_code == 1 and result.stdout.starts_with("Pictured: Ly.\n")
-    expect result.stderr.lines().map(line => "{line.cut('(').0}")
-      == ["query: \"Sy\" ", "query: \"Ba\" "]
-  })
-}
-
-test "an @ that may be on a lap is queried if it's put in a row, whatever the print"
-    with scenarios {
-  with_tool(() => {
-    curved = """
-                  @ Awa       @ Ami
-      @ Sy    Ali @                       @ Ly
-      """
-    query = "query: the head at line 2, column 13 is right below another. If it's a child who's "
-      + "held, mark it *. If not, leave a clear line between them.\n"
-    expect run_command("", input: curved) == CommandResult {
-      exit_code: 1,
-      stdout: """
-        Back row, left to right: Awa, Ami, Ly.
-        Front row, left to right: Sy, Ali.
-
-        Key
-
-                      1           2
-          4           5                       3
-
-        1  Awa  back row
-        2  Ami  back row
-        3  Ly   back row
-        4  Sy   front row
-        5  Ali  front row
-
-        """,
-      stderr: query,
-    }
-
-    expect run_command("--columns 20- --mirror", input: curved) == CommandResult {
-      exit_code: 1,
-      stdout: "Left to right: Ly, Ami.\n\nKey\n\n              2\n  1\n\n1  Ly\n2  Ami\n",
-      stderr: query,
-    }
-
-    marked = run_command("", input: curved.replace("Ali @", "Ali *"))
-    expect marked.exit_code == 0
-    expect marked.stdout.starts_with("Left to right: Sy, Awa, Ami, Ly.\nIn front of Awa: Ali.\n")
-  })
-}
-
-test "an @ on a lap isn't queried if it's found to be between rows" with scenarios {
-  with_tool(() => {
-    straight = """
-      @ Sy        @ Awa       @ Ami
-              Ali @
-      """
-    expect run_command("", input: straight) == CommandResult {
-      stdout: """
-        Left to right: Sy, Awa, Ami.
-        In front of Awa: Ali.
-
-        Key
-
-          1           2           3
-                      4
-
-        1  Sy
-        2  Awa
-        3  Ami
-        4  Ali  in front of Awa
-
-        """,
-    }
-  })
-}
-
 const wedding: [u8] = embed "../examples/wedding.txt"
 
 test "the example in README.md has the captions that it shows" with scenarios {
@@ -184,16 +107,6 @@ test "a name that's partly known is printed" with scenarios {
 
         """,
     }
-  })
-}
-
-test "options crop and mirror the print" with scenarios {
-  with_tool(() => {
-    expect run_command("pair --mirror").stdout.starts_with("Left to right: Ba, Sy.\n")
-    expect run_command("pair --columns -6").stdout.starts_with("Pictured: Sy.\n")
-    expect run_command("pair --columns 7- --lines 1-1").stdout.starts_with("Pictured: Ba.\n")
-    expect run_command("pair --lines 2-") == refused("the crop leaves nobody in the print")
-    expect run_command("pair --columns 9-3").exit_code == 2
   })
 }
 
@@ -494,60 +407,6 @@ test "a note that holds a line break is refused, and doesn't swallow the row aft
   with_tool(() => {
     expect run_command("", input: "# note\u{2028}@ Sy      @ Ba\n\n\n@ Awa     @ Ami\n")
       == refused("line 1, column 7: U+2028 has no meaning in a sketch")
-  })
-}
-
-test "four who are widely spaced between longer rows are a row" with scenarios {
-  with_tool(() => {
-    typed = """
-      @ Sy      @ Ba      @ Ly      @ Bo      @ Ka      @ Sow     @ Dia     @ Fall
-
-
-           @ Oumar             @ Fanta             @ Issa              @ Nana
-
-
-      @ Awa     @ Ami     @ Ali     @ Sira    @ Bala    @ Oury    @ Sidi    @ Tata
-
-      """
-    expect run_command("", input: typed) == CommandResult {
-      stdout: """
-        Back row, left to right: Sy, Ba, Ly, Bo, Ka, Sow, Dia, Fall.
-        Middle row, left to right: Oumar, Fanta, Issa, Nana.
-        Front row, left to right: Awa, Ami, Ali, Sira, Bala, Oury, Sidi, Tata.
-
-        Key
-
-          1         2         3         4         5         6         7         8
-
-
-               9                   10                  11                  12
-
-
-          13        14        15        16        17        18        19        20
-
-         1  Sy     back row
-         2  Ba     back row
-         3  Ly     back row
-         4  Bo     back row
-         5  Ka     back row
-         6  Sow    back row
-         7  Dia    back row
-         8  Fall   back row
-         9  Oumar  middle row
-        10  Fanta  middle row
-        11  Issa   middle row
-        12  Nana   middle row
-        13  Awa    front row
-        14  Ami    front row
-        15  Ali    front row
-        16  Sira   front row
-        17  Bala   front row
-        18  Oury   front row
-        19  Sidi   front row
-        20  Tata   front row
-
-        """,
-    }
   })
 }
 

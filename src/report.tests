@@ -1,60 +1,7 @@
-import random
-import ./canvas { Canvas }
-import ./geometry { Point }
+// These tests compare who is listed, and by what name, with a plain model that calls none of the
+// code.
 import ./output { entries_in_key, names_in_caption, numbers_in_plan }
-import ./view { Span }
-
-const family = """
-  Sy @     Ba @     Ly @
-
-  Awa @    Oumou @     @ Fanta
-      * Ali
-  """
-
-fn caption_of(typed: Str, view: View) -> Text { make(typed, view).text.cut_text("\n\n").0 }
-
-fn columns(first: Int, last: Int) -> View { View { columns: Span { first, last } } }
-
-test "a mirror reverses each row and each side" {
-  expect caption_of(family, View { is_mirrored: true }) == """
-    Back row, left to right: Ly, Ba, Sy.
-    Front row, left to right: Fanta, Oumou, Awa.
-    In front of Awa: Ali.
-    """
-  expect caption_of("Sy @ *", View { is_mirrored: true })
-    == "Pictured: Sy.\nTo the left of Sy: [unidentified]."
-}
-
-test "a crop keeps heads on its edge, and their names from beyond it" {
-  expect caption_of(family, columns(13, 22)) == """
-    Back row, left to right: Ba, Ly.
-    Front row, left to right: Oumou, Fanta.
-    """
-  expect caption_of(family, columns(14, 21)) == "Pictured: Oumou."
-}
-
-test "a crop is in the sketch's columns, even when the print is mirrored" {
-  expect caption_of(family, View { ..columns(1, 13), is_mirrored: true })
-    == "Back row, left to right: Ba, Sy.\nFront row: Awa.\nIn front of Awa: Ali."
-}
-
-test "rows are titled by what's left" {
-  expect caption_of(family, View { lines: Span { first: 2 } })
-    == "Left to right: Awa, Oumou, Fanta.\nIn front of Awa: Ali."
-  expect caption_of(family, View { lines: Span { first: 4 } }) == "Pictured: Ali."
-}
-
-test "nobody is described by someone who's cropped away" {
-  expect caption_of("Sy @       @ Ba\n     * Ali", columns(5, 20))
-    == "Pictured: Ba.\nIn front and to the left of Ba: Ali."
-}
-
-test "cropping away one of two heads doesn't settle a tie" {
-  expect caption_of("@ Awa @", columns(1, 5)) == "Pictured: [unidentified]."
-  expect make("@ Awa @", columns(1, 5)).queries.size == 1
-}
-
-// The tests below compare what's printed with a plain model, which calls none of the code.
+import ./view { Span, columns, family }
 
 type Cell = head | child | name | level | upright | falling | corner
 type Coordinate = Int where 1 <= it <= 7
@@ -156,7 +103,7 @@ test "just the names that the model gives to nobody are queried, whatever the pr
     expect queries.count(query => query.contains(name)) == if given.has(name) { 0 } else { 1 }
   }
 
-  // The only other query is for a head that may be on a lap, which has its own test below.
+  // The only other query is for a head that may be on a lap, which laps.tests checks.
   others = queries.filter(query => not names.any(name => query.contains(name)))
   expect others.all(query => query.contains("is right below another"))
 }
@@ -173,60 +120,6 @@ test "in any tangle of leaders, each head is listed, and each name is printed on
     is_queried = made.queries.any(query => query.contains(name))
     expect names.count(listed => listed == name) == if is_queried { 0 } else { 1 }
   }
-}
-
-// Packs unnamed heads so tightly that many are right below others, and many just miss that.
-fn draw_huddle(edit rng: random.Rng) -> Canvas {
-  var canvas = Canvas {}
-  for _ in 0..rng.between(2, 14) {
-    at = Point { line: rng.between(1, 5), column: rng.between(1, 20) }
-    canvas.write(at, if rng.chance(0.8) { "@" } else { "*" })
-  }
-
-  canvas
-}
-
-// Reads from the key whether each head is in a row, in reading order. Anyone who isn't is described
-// by someone else, and here nobody has a name.
-fn are_in_rows(printed: Str) -> List<Bool> {
-  places = Map.of(entries_in_key(printed), entry => (entry.number, entry.place))
-  numbers_in_plan(printed).map(number => {
-    place = places.get(number) else panic("each number has an entry")
-    not place.contains("unidentified")
-  })
-}
-
-test "just each @ that's right below another and in a row is queried, last, whatever the print" (
-  seed: u64,
-  is_cropped: Bool,
-  is_mirrored: Bool,
-) {
-  var rng = random.new(seed)
-  canvas = draw_huddle(edit rng)
-  heads = canvas.cells.keys().sorted_by(at => (at.line, at.column))
-  unheld = heads.filter(at => canvas.cells.get(at) == '@')
-
-  // A far name and a far leader make the other queries.
-  typed = "{canvas.typed()}\n\n\n\nSy\n\n\n\n---"
-  is_in_row = are_in_rows(make(typed, View {}).text)
-  var expected = List<Text>()
-  for index, at in heads {
-    is_below = unheld.any(
-      other => other.line == at.line - 1 and at.column - 2 <= other.column <= at.column + 2
-    )
-    if unheld.has(at) and is_below and is_in_row[index] {
-      expected.push(
-        "the head at line {at.line}, column {at.column} is right below another. If it's a child "
-          + "who's held, mark it *. If not, leave a clear line between them."
-      )
-    }
-  }
-
-  kept = heads[rng.below(heads.size)].column
-  view = View { ..if is_cropped { columns(kept, kept + 2) } else { View {} }, is_mirrored }
-  queries = make(typed, view).queries
-  expect queries[0].starts_with("\"Sy\"") and queries[1].starts_with("the leader")
-  expect queries[2..] == expected
 }
 
 table Doubt | before: Str | after: Str {

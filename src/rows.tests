@@ -1,5 +1,7 @@
 import random
+import server/scenarios { CommandResult, run_command }
 import ./canvas { Canvas, one_letter_name }
+import ./main { with_tool }
 import ./output
 import ./report
 import ./view { View }
@@ -145,6 +147,60 @@ test "three at most are between rows for being widely spaced" {
   long = "1 1 1 1 1 1 1 1 1 1"
   expect_rows([long, "", " x     x     x", "", long.replace("1", "2")])
   expect_rows([long, "", " 2    2    2    2", "", long.replace("1", "3")])
+}
+
+test "four who are widely spaced between longer rows are a row" with scenarios {
+  with_tool(() => {
+    typed = """
+      @ Sy      @ Ba      @ Ly      @ Bo      @ Ka      @ Sow     @ Dia     @ Fall
+
+
+           @ Oumar             @ Fanta             @ Issa              @ Nana
+
+
+      @ Awa     @ Ami     @ Ali     @ Sira    @ Bala    @ Oury    @ Sidi    @ Tata
+
+      """
+    expect run_command("", input: typed) == CommandResult {
+      stdout: """
+        Back row, left to right: Sy, Ba, Ly, Bo, Ka, Sow, Dia, Fall.
+        Middle row, left to right: Oumar, Fanta, Issa, Nana.
+        Front row, left to right: Awa, Ami, Ali, Sira, Bala, Oury, Sidi, Tata.
+
+        Key
+
+          1         2         3         4         5         6         7         8
+
+
+               9                   10                  11                  12
+
+
+          13        14        15        16        17        18        19        20
+
+         1  Sy     back row
+         2  Ba     back row
+         3  Ly     back row
+         4  Bo     back row
+         5  Ka     back row
+         6  Sow    back row
+         7  Dia    back row
+         8  Fall   back row
+         9  Oumar  middle row
+        10  Fanta  middle row
+        11  Issa   middle row
+        12  Nana   middle row
+        13  Awa    front row
+        14  Ami    front row
+        15  Ali    front row
+        16  Sira   front row
+        17  Bala   front row
+        18  Oury   front row
+        19  Sidi   front row
+        20  Tata   front row
+
+        """,
+    }
+  })
 }
 
 test "more than three children on laps still aren't a row" {

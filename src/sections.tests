@@ -2,17 +2,10 @@
 // They take the rows as printed, since rows.tests checks how those are found.
 import random
 import ./crowds {
-  Group, Sitter, draw_crowd, draw_view, model_ordinal, model_titles, read_groups, type_crowd,
+  Group, Sitter, draw_crowd, draw_view, groups_in, model_ordinal, model_titles, print_crowd,
 }
 import ./output
-import ./report
 import ./view { View }
-
-fn print_crowd(crowd: [Sitter], view: View) -> Text { report.make(type_crowd(crowd), view).text }
-
-fn groups_in(crowd: [Sitter], view: View) -> List<Group> {
-  read_groups(print_crowd(crowd, view), crowd, view)
-}
 
 test "each sentence runs from the viewer's left, and the titled rows come first" (seed: u64) {
   var rng = random.new(seed)
@@ -77,44 +70,4 @@ test "someone between rows is placed by the nearest person in a row, as the view
   for group in groups.filter(group => not group.is_row()) {
     for sitter in group.members { expect group.place == model_place(sitter, groups, view) }
   }
-}
-
-fn rows_in(crowd: [Sitter], view: View) -> List<List<Sitter>> {
-  groups_in(crowd, view).filter(group => group.is_row()).map(row => row.members)
-}
-
-test "a crop or a mirror doesn't regroup the rows, and a held child is in none" (seed: u64) {
-  var rng = random.new(seed)
-  crowd = draw_crowd(edit rng, :anywhere)
-  view = draw_view(edit rng, crowd)
-  whole = rows_in(crowd, View {})
-  if crowd.all(sitter => sitter.is_held) { return }
-  expect whole.all(row => row.all(sitter => not sitter.is_held))
-
-  left =
-    whole.map(row => row.filter(sitter => sitter.is_in(view))).filter(row => not row.is_empty())
-  if left.is_empty() { return }  // Those who are shown are then grouped afresh.
-  expect rows_in(crowd, view)
-    == left.map(row => if view.is_mirrored { row.reversed() } else { row })
-}
-
-test "the plan has each head where the viewer sees it" (seed: u64) {
-  var rng = random.new(seed)
-  crowd = draw_crowd(edit rng, :anywhere)
-  view = draw_view(edit rng, crowd)
-  var drawn = List<Point>()
-  for line, typed in output.lines_in_plan(print_crowd(crowd, view)) {
-    for column in 1..typed.size {
-      if typed[column - 1] == ' ' and typed[column] != ' ' { drawn.push(Point { line, column }) }
-    }
-  }
-
-  seen = crowd
-    .filter(sitter => sitter.is_in(view))
-    .map(sitter => (sitter.at.line, sitter.seen_column(view)))
-    .sorted()
-  top = seen[0].0
-  left = seen.map(((_, column)) => column).min() else panic("the crop keeps someone")
-  expect drawn
-    == seen.map(((line, column)) => Point { line: line - top, column: 2 + column - left })
 }
