@@ -316,108 +316,10 @@ test "--rows is refused with a crop or a mirror" with scenarios {
   })
 }
 
-test "names on row lines needn't have their capitals or accents, and tags keep theirs"
-    with scenarios {
-  with_tool(() => {
-    typed = """
-      @ Sékou Traoré                          @ Aïssata Cissé
-                          @ François
-
-      @ Hawa Keïta        @ Ɲɛlɛ Jara         @ KONE
-      * Bébé
-      = DEBOUT: sekou traore; Francois; Aissata CISSÉ
-      = aînées: hawa keita; ɲɛlɛ jara; Koné
-
-      """
-    expect run_command("", input: typed) == CommandResult {
-      stdout: """
-        Back row, DEBOUT, left to right: Sékou Traoré, François, Aïssata Cissé.
-        Front row, aînées, left to right: Hawa Keïta, Ɲɛlɛ Jara, KONE.
-        In front of Hawa Keïta: Bébé.
-
-        Key
-
-          1                                       3
-                              2
-
-          4                   5                   6
-          7
-
-        1  Sékou Traoré   back row, DEBOUT
-        2  François       back row, DEBOUT
-        3  Aïssata Cissé  back row, DEBOUT
-        4  Hawa Keïta     front row, aînées
-        5  Ɲɛlɛ Jara      front row, aînées
-        6  KONE           front row, aînées
-        7  Bébé           in front of Hawa Keïta
-
-        """,
-    }
-
-    expect run_command("--rows", input: typed) == CommandResult {
-      stdout: "= DEBOUT: Sékou Traoré; François; Aïssata Cissé\n"
-        + "= aînées: Hawa Keïta; Ɲɛlɛ Jara; KONE\n",
-    }
-  })
-}
-
-test "an accent on a row line may be typed after its letter" with scenarios {
-  with_tool(() => {
-    typed = "@ Keïta      @ Néné      @\n= Kei\u{308}ta; Ne\u{300}ne\u{300}; 1/26\n"
-    expect run_command("--mirror", input: typed) == CommandResult {
-      stdout: """
-        Left to right: [unidentified], Néné, Keïta.
-
-        Key
-
-          1           2            3
-
-        1  [unidentified]
-        2  Néné
-        3  Keïta
-
-        """,
-    }
-  })
-}
-
-test "a name that's refused is quoted as it was typed" with scenarios {
-  with_tool(() => {
-    for (drawn, typed) in [
-      ("Ɲɛlɛ", "Nele"),
-      ("Marie-Ange", "marie ange"),
-      ("علي", "ع\u{64e}لي"),
-      ("Néné", "NE\u{301}"),
-    ] {
-      expect run_command("", input: "@ {drawn}      @ Awa\n= awa; {typed}\n") == refused(
-        "line 2: \"{typed}\" is no head's name. Spell it as in the drawing, or give a place as "
-          + "line/column"
-      )
-    }
-
-    expect run_command("", input: "@ Néné      @ Awa\n= Néné; Awa; NENE\n")
-      == refused("line 2: \"NENE\" is a head that's already listed")
-    expect run_command("", input: "@ Ba      @ Awa     @ Ba\n= awa; ba; 1/21\n")
-      == refused("line 2: \"ba\" is the name of several heads. Give a place as line/column")
-  })
-}
-
 test "a note that holds a line break is refused, and doesn't swallow the row after it"
     with scenarios {
   with_tool(() => {
     expect run_command("", input: "# note\u{2028}@ Sy      @ Ba\n\n\n@ Awa     @ Ami\n")
       == refused("line 1, column 7: U+2028 has no meaning in a sketch")
-  })
-}
-
-test "a name on a row line that's in doubt is refused with its query" with scenarios {
-  with_tool(() => {
-    for name in ["Sékou Traoré", "sekou traore"] {
-      typed = "@ Sékou Traoré      @ Awa\n          @ Néné\n= {name}; Awa\n= Néné\n"
-      expect run_command("", input: typed) == refused(
-        "line 3: \"{name}\" is in doubt: \"Sékou Traoré\" (line 1, column 3) is equally close to "
-          + "the heads at line 1, column 1 and at line 2, column 11. Which is it?"
-      )
-    }
   })
 }

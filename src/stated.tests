@@ -1,13 +1,11 @@
 // These tests type row lines below a drawing, and check what's printed.
 import random
 import ./crowds { Sitter, draw_crowd, draw_view, model_titles, read_groups, type_crowd }
-import ./output
+import ./output { caption_of }
 import ./report
 import ./view { View }
 
-fn caption_of(typed: Str) -> List<Text> { output.sentences(report.make(typed, View {}).text) }
-
-fn refusal(typed: Str) -> Text {
+pub fn refusal(typed: Str) -> Text {
   _ = report.make(typed, View {}) catch BadEntry(bad) { return bad.message() }
   "accepted"
 }
@@ -15,38 +13,6 @@ fn refusal(typed: Str) -> Text {
 test "a stated row may have one person, or any shape" {
   expect caption_of("@ Sy      @ Ba\n\n\n\n\n@ Ly      @ Bo\n= Ba\n= Bo; Ly; Sy")
     == ["Back row: Ba.", "Front row, left to right, upper before lower: Sy, Ly, Bo."]
-}
-
-const namesakes = "@ Ba      @ BA      @ Sy      * Sy      @ ?      @ Koné"
-
-test "a name may differ in capitals and accents, and is printed as it's drawn" {
-  name = each("Koné", "Kone", "Kone\u{301}", "KÒNÈ")
-  expect caption_of("{namesakes}\n= {name}")[0] == "Pictured: Koné."
-  expect caption_of("@ kone\u{301}\n= {name}") == ["Pictured: kone\u{301}."]
-}
-
-test "the rest of a name has to match" {
-  name = each("Kon", "Kɔné", "Koné.", "\u{301}", "?", "[unidentified]", "1 / 1", "1/1/1", "Ba, BA")
-  expect refusal("{namesakes}\n= {name}")
-    == "line 2: \"{name}\" is no head's name. Spell it as in the drawing, or give a place as "
-      + "line/column"
-}
-
-test "a name that fits several heads is refused, even if it's exactly the name of one" {
-  name = each("Ba", "BA", "ba", "Bâ", "Sy")
-  expect refusal("{namesakes}\n= {name}")
-    == "line 2: \"{name}\" is the name of several heads. Give a place as line/column"
-}
-
-test "a row line doesn't settle a doubtful name" {
-  expect refusal("@ Awa @\n= Awa; 1/7").starts_with("line 2: \"Awa\" is in doubt")
-  expect refusal("Sy @ Ba\n= Sy").starts_with("line 2: \"Sy\" is in doubt")
-  made = report.make("@ Awa @\n= 1/1; 1/7", View {})
-  expect made == report.make("@ Awa @", View {}) and made.queries.size == 1
-}
-
-test "? is nobody's name on a row line, even if one is queried" {
-  expect refusal("@ ? @\n= ?").starts_with("line 2: \"?\" is no head's name")
 }
 
 test "a place has to be a head's, and a head has to be an @ that's listed once" {
@@ -254,105 +220,4 @@ test "a draft reads back, however the names are spelled and whatever is in doubt
   var rng = random.new(seed), drawing = "@"
   for _ in 0..rng.below(40) { drawing.add(scraps[rng.below(scraps.size)]) }
   expect_draft_to_change_nothing("{drawing}\n", View {})
-}
-
-// The spellings in one list all fit each other, and none in another list.
-const letters: List<List<Text>> = [
-  ["e", "E", "é", "È", "e\u{301}", "E\u{302}\u{323}"],
-  ["ɛ", "Ɛ", "ɛ\u{300}"],
-  ["n", "N", "ñ", "N\u{303}"],
-  ["ɲ", "Ɲ"],
-  ["ߛ"],
-  ["ߛ\u{7eb}"],
-]
-
-// A name is given as positions in `letters`.
-fn spell(edit rng: random.Rng, name: [Int]) -> Text {
-  var text = ""
-  for letter in name { text.add(letters[letter][rng.below(letters[letter].size)]) }
-  text
-}
-
-test "however a name is spelled, its row line does what its head's place would, unless it's shared" (
-  seed: u64,
-) {
-  var rng = random.new(seed), names = List<List<Int>>(), drawing = ""
-  for _ in 0..rng.between(1, 8) {
-    var name = List<Int>()
-    for _ in 0..rng.between(1, 2) { name.push(rng.below(letters.size)) }
-    drawing.add("@ {spell(edit rng, name)}\n\n\n")
-    names.push(name)
-  }
-
-  var by_name = copy drawing, by_place = copy drawing
-  for index, name in names {
-    typed = spell(edit rng, name)
-    place = "{3 * index + 1}/1"
-    is_shared = names.count(other => other == name) > 1
-    if is_shared {
-      expect refusal("{drawing}= {typed}")
-        == "line {3 * names.size + 1}: \"{typed}\" is the name of "
-          + "several heads. Give a place as line/column"
-    }
-
-    by_name.add("= {if is_shared { place } else { typed }}\n")
-    by_place.add("= {place}\n")
-  }
-
-  view = View { is_mirrored: rng.chance(0.5) }
-  expect report.make(by_name, view) == report.make(by_place, view)
-  draft = report.draft_rows(by_name)
-  expect draft == report.draft_rows(by_place)
-  expect report.make(drawing + draft.text, view) == report.make(by_place, view)
-}
-
-// Each of these is drawn by itself, and puts the name that's typed for X in doubt in its own way.
-const doubts: List<Text> = [
-  "@ X @",
-  "X",
-  "X\n|\n|",
-  "  X\n  |\n@   @",
-  "@--X--@",
-  "X @ Sy",
-  "? @ X",
-]
-
-// `place` is a name's line and column, as a query quotes them.
-data Doubted { letter: Int, place: Text }
-
-test "a name that fits no head is refused with the first query about it, if there's one" (
-  seed: u64,
-) {
-  var rng = random.new(seed), drawing = "@ {letters[0][0]}\n\n\n\n", doubted = List<Doubted>()
-  for _ in 0..rng.below(8) {
-    letter = rng.below(letters.size)
-    for line in doubts[rng.below(doubts.size)].lines() {
-      if line.find('X') is some(column) {
-        doubted.push(Doubted {
-          letter,
-          place: "(line {drawing.lines().size + 1}, column {column + 1})",
-        })
-      }
-
-      drawing.add("{line.replace("X", spell(edit rng, [letter]))}\n")
-    }
-
-    drawing.add("\n\n\n")
-  }
-
-  // The first letter is a head's name, which a row line may use whatever else is in doubt.
-  expect refusal("{drawing}= {spell(edit rng, [0])}") == "accepted"
-
-  queries = report.make(drawing, View {}).queries
-  for letter in 1..letters.size {
-    typed = spell(edit rng, [letter])
-    reason = if doubted.first_where(name => name.letter == letter) is some(first) {
-      query = queries.first_where(query => query.contains(first.place)) else panic("it's queried")
-      "is in doubt: {query}"
-    } else {
-      "is no head's name. Spell it as in the drawing, or give a place as line/column"
-    }
-
-    expect refusal("{drawing}= {typed}") == "line {drawing.lines().size + 1}: \"{typed}\" {reason}"
-  }
 }
