@@ -1,6 +1,9 @@
-// These tests type row lines below a drawing, and check what's printed.
+// These tests type row lines below a drawing, and check the rows, tags and queries that are
+// printed. spelling.tests has those of which head a name fits, and drafts.tests those of --rows.
 import random
+import server/scenarios { CommandResult, run_command }
 import ./crowds { Sitter, draw_crowd, draw_view, model_titles, read_groups, type_crowd }
+import ./main { refused, with_tool }
 import ./output { caption_of }
 import ./report
 import ./view { View }
@@ -8,6 +11,49 @@ import ./view { View }
 pub fn refusal(typed: Str) -> Text {
   _ = report.make(typed, View {}) catch BadEntry(bad) { return bad.message() }
   "accepted"
+}
+
+pub const curves = """
+  @ Sy                                    @ Ly
+            @ Awa     @ Ba      @
+  Nana @                                       @ Ami
+                 @ Ba      @ Sira    @ Bo
+                           * Ali
+
+  """
+
+test "stated rows replace those that would be found, and have their tags" with scenarios {
+  with_tool(() => {
+    row_lines = "= standing: Sy; Awa; 2/21; 2/31; Ly\n= seated: Ami; Nana; 4/16; Sira; Bo;\n"
+    expect run_command("", input: curves + row_lines) == CommandResult {
+      stdout: """
+        Back row, standing, left to right: Sy, Awa, Ba, [unidentified], Ly.
+        Front row, seated, left to right: Nana, Ba, Sira, Bo, Ami.
+        In front of Sira: Ali.
+
+        Key
+
+          1                                       5
+                    2         3         4
+               6                                       10
+                         7         8         9
+                                   11
+
+         1  Sy              back row, standing
+         2  Awa             back row, standing
+         3  Ba              back row, standing
+         4  [unidentified]  back row, standing
+         5  Ly              back row, standing
+         6  Nana            front row, seated
+         7  Ba              front row, seated
+         8  Sira            front row, seated
+         9  Bo              front row, seated
+        10  Ami             front row, seated
+        11  Ali             in front of Sira
+
+        """,
+    }
+  })
 }
 
 test "a stated row may have one person, or any shape" {
@@ -26,8 +72,78 @@ test "a place has to be a head's, and a head has to be an @ that's listed once" 
   expect refusal("{drawing}\n= Sy\n= Sy") == "line 3: \"Sy\" is a head that's already listed"
 }
 
+test "a row line that doesn't single out a head is refused" with scenarios {
+  with_tool(() => {
+    expect run_command("", input: "@ Ba      @ Awa     @ Ba\n= Ba; Awa; 1/21\n")
+      == refused("line 2: \"Ba\" is the name of several heads. Give a place as line/column")
+    expect run_command(
+      "",
+      input: "@ Sy      @ Awa\n\n\n@ Ly      @ Ami\n= Sy; Awa\n= Ly; Ami; 1/11\n",
+    ) == refused("line 6: \"1/11\" is a head that's already listed")
+  })
+}
+
 test "a row line has one colon at most" {
   expect refusal("@ Sy\n= seated: left: Sy").starts_with("line 2: \"left: Sy\" is no head's name")
+}
+
+test "the tag of a print's only row stands alone" with scenarios {
+  with_tool(() => {
+    row_lines = "= Sy; Awa; 2/21; 2/31; Ly\n= élèves: Ami; Nana; 4/16; Sira; Bo;\n"
+    expect run_command("--lines 3- --mirror", input: curves + row_lines) == CommandResult {
+      stdout: """
+        Élèves, left to right: Ami, Bo, Sira, Ba, Nana.
+        In front of Sira: Ali.
+
+        Key
+
+          1                                       5
+                    2         3         4
+                              6
+
+        1  Ami   élèves
+        2  Bo    élèves
+        3  Sira  élèves
+        4  Ba    élèves
+        5  Nana  élèves
+        6  Ali   in front of Sira
+
+        """,
+    }
+  })
+}
+
+test "row lines may come first, and a tag is part of a description" with scenarios {
+  with_tool(() => {
+    typed = """
+      = Awa; Ami
+      = seated: Sy; 4/11
+      @ Awa     @ Ami
+      @ Sy      @
+                * Ali
+
+      """
+    expect run_command("", input: typed) == CommandResult {
+      stdout: """
+        Back row, left to right: Awa, Ami.
+        Front row, seated, left to right: Sy, [unidentified].
+        In front of the unidentified person (front row, seated, 2nd from left): Ali.
+
+        Key
+
+          1         2
+          3         4
+                    5
+
+        1  Awa             back row
+        2  Ami             back row
+        3  Sy              front row, seated
+        4  [unidentified]  front row, seated
+        5  Ali             in front of the unidentified person (front row, seated, 2nd from left)
+
+        """,
+    }
+  })
 }
 
 test "a tag takes a capital only where it opens the sentence" {
@@ -47,32 +163,84 @@ test "a tag takes a capital only where it opens the sentence" {
     == ["Back row, {tag}{mark}: Sy.", "Front row: Ba."]
 }
 
-test "a draft has a name only if it fits just one head, and prints it as a caption does" {
-  expect report.draft_rows("@ Ba    @ BA    @ ?    @ ߛߌ    @ Sy, Jr.    @ Ly\n\n\n* Ly").text
-    == "\u{200e}= 1/1; 1/9; 1/17; ߛߌ\u{200e}; Sy, Jr.; 1/45\n"
-  expect report.draft_rows("@ Koné    @ Kɔnɛ    @ Sy\n\n\n* KONE").text == "= 1/1; Kɔnɛ; Sy\n"
-  expect report.draft_rows("@ Sy\n= ߛߌ: Sy").text == "\u{200e}= ߛߌ\u{200e}: Sy\n"
-  expect report.draft_rows("* Sy    * Ba").text == ""
+test "an @ that's in no stated row is between rows, and is queried for that alone" with scenarios {
+  with_tool(() => {
+    typed = """
+                  @ Awa       @ Ami
+      @ Sy    Ali @                       @ Ly
+      = seated: Sy; Awa; Ami; Ly
+
+      """
+    expect run_command("", input: typed) == CommandResult {
+      exit_code: 1,
+      stdout: """
+        Seated, left to right: Sy, Awa, Ami, Ly.
+        In front of Awa: Ali.
+
+        Key
+
+                      2           3
+          1           5                       4
+
+        1  Sy   seated
+        2  Awa  seated
+        3  Ami  seated
+        4  Ly   seated
+        5  Ali  in front of Awa
+
+        """,
+      stderr: "query: the head at line 2, column 13 is in no stated row. Add it to one, or mark it "
+        + "*.\n",
+    }
+  })
+}
+
+test "a row that's stated out of order is kept there, and queried" with scenarios {
+  with_tool(() => {
+    expect run_command("", input: "@ Awa     @ Ami\n\n\n@ Sy      @ Ly\n= Sy; Ly\n= Awa; Ami\n")
+      == CommandResult {
+        exit_code: 1,
+        stdout: """
+          Back row, left to right: Sy, Ly.
+          Front row, left to right: Awa, Ami.
+
+          Key
+
+            3         4
+
+
+            1         2
+
+          1  Sy   back row
+          2  Ly   back row
+          3  Awa  front row
+          4  Ami  front row
+
+          """,
+        stderr: "query: the row on line 6 is drawn behind the one on line 5. State rows from the "
+          + "back.\n",
+      }
+  })
 }
 
 // The tests below draw a crowd of any shape, and put its people into rows at random.
 
 // The crowd and each row are in reading order, and the rows are from the back. `typed` has a line
 // for each row, from `first_row_line` on.
-data Sitting { crowd: List<Sitter>, rows: List<List<Sitter>>, first_row_line: Int, typed: Text }
+pub data Sitting { crowd: List<Sitter>, rows: List<List<Sitter>>, first_row_line: Int, typed: Text }
 
 fn place_of(sitter: Sitter) -> Text { "{sitter.at.line}/{sitter.at.column}" }
 
-fn name_or_place(sitter: Sitter, crowd: [Sitter]) -> Text {
+pub fn name_or_place(sitter: Sitter, crowd: [Sitter]) -> Text {
   is_shared = crowd.count(other => other.name == sitter.name) > 1
   if sitter.name is some(name) and not is_shared { name } else { place_of(sitter) }
 }
 
-fn tag_of(row: Int) -> Text? {
+pub fn tag_of(row: Int) -> Text? {
   if row % 3 == 1 { none } else { "tag{row}" }
 }
 
-fn draw_sitting(edit rng: random.Rng) -> Sitting {
+pub fn draw_sitting(edit rng: random.Rng) -> Sitting {
   var crowd = draw_crowd(edit rng, :in_files), rows = List<List<Sitter>>()
   crowd[rng.below(crowd.size)].is_held = false  // A row line needs someone.
   var unheld = crowd.filter(sitter => not sitter.is_held), typed = type_crowd(crowd)
@@ -156,68 +324,4 @@ test "just the unlisted heads and then the rows out of order are queried, last, 
   view = draw_view(edit rng, sitting.crowd)
   printed = report.make("{sitting.typed}\n\n\nSy", view).queries
   expect printed[0].starts_with("\"Sy\"") and printed[1..] == expected
-}
-
-test "a draft of stated rows has the same rows and tags, in the caption's order" (seed: u64) {
-  var rng = random.new(seed), expected = ""
-  sitting = draw_sitting(edit rng)
-  for row in 0..sitting.rows.size {
-    entries = sitting.rows[row]
-      .sorted_by(sitter => sitter.at.column)
-      .map(sitter => name_or_place(sitter, sitting.crowd))
-    start = if tag_of(row) is some(tag) { "= {tag}: " } else { "= " }
-    expected.add("{start}{entries.join("; ")}\n")
-  }
-
-  expect report.draft_rows(sitting.typed)
-    == report.Report { text: expected, queries: report.make(sitting.typed, View {}).queries }
-}
-
-fn expect_draft_to_change_nothing(drawing: Str, view: View) {
-  made = report.make(drawing, view)
-  draft = report.draft_rows(drawing)
-  expect draft.queries == made.queries
-  expect report.make(drawing + draft.text, view).text == made.text
-}
-
-test "adding a sketch's draft below it changes neither the caption nor the key of any print" (
-  seed: u64,
-) {
-  var rng = random.new(seed)
-  crowd = draw_crowd(edit rng, :in_files)
-  expect_draft_to_change_nothing(type_crowd(crowd), draw_view(edit rng, crowd))
-}
-
-const scraps: List<Text> = [
-  "@",
-  "   @ ",
-  "   @ ",
-  "   * ",
-  "\n",
-  "\r\n",
-  "\n\n\n",
-  "--",
-  "|",
-  "?",
-  "Sy",
-  "SY",
-  "Sý",
-  "2",
-  "2/1",
-  "Ba Jr. ",
-  "Sy, Awa",
-  "Awa\u{a0}Sy",
-  "Marie-Ange",
-  "ߛߌ",
-  "علي\u{200e}",
-  "王",
-  "Kei\u{308}ta",
-  "[unidentified]",
-  "\n# A note\n",
-]
-
-test "a draft reads back, however the names are spelled and whatever is in doubt" (seed: u64) {
-  var rng = random.new(seed), drawing = "@"
-  for _ in 0..rng.below(40) { drawing.add(scraps[rng.below(scraps.size)]) }
-  expect_draft_to_change_nothing("{drawing}\n", View {})
 }
