@@ -1,11 +1,63 @@
-// These tests draw a crowd of any shape, and check what's printed against where each head is seen.
-// They take the rows as printed, since rows.tests checks how those are found.
+// Tests of how rows are titled, and how people between them are described.
 import random
+import ./caption { caption }
 import ./crowds {
   Group, Sitter, draw_crowd, draw_view, groups_in, model_ordinal, model_titles, print_crowd,
 }
 import ./output
 import ./view { View }
+
+test "rows are titled from the back" {
+  expect caption(["@ A  @ B", "", "@ C  @ D", "", "@ E  @ F"]) == [
+    "Back row, left to right: A, B.",
+    "Middle row, left to right: C, D.",
+    "Front row, left to right: E, F.",
+  ]
+  expect caption(["@ A", "", "@ B", "", "@ C", "", "@ D"])
+    == ["Back row: A.", "2nd row from the back: B.", "3rd row from the back: C.", "Front row: D."]
+}
+
+test "a child on a lap is described by the sitter, and takes no place in the row" {
+  expect caption(["Sy @   Ba @   Ly @", "          @ Awa"])
+    == ["Left to right: Sy, Ba, Ly.", "In front of Ba: Awa."]
+}
+
+test "a held child is in no row, even when level with one" {
+  expect caption(["Sy @ *      @ Ba"])
+    == ["Left to right: Sy, Ba.", "To the right of Sy: [unidentified]."]
+  expect caption(["* Sy  * Ba"]) == ["Left to right: Sy, Ba."]
+}
+
+test "each side of a person is the viewer's" {
+  expect caption(["A *   *   * C", "", "", "  *   @   *", "", "", "F *   *   * H"])
+      .last_items(8)
+      .join("\n")
+      .replace("the unidentified person (1st from left)", "X")
+      .replace("[unidentified]", "?")
+    == """
+      Behind and to the left of X: A.
+      To the left of X: ?.
+      In front and to the left of X: F.
+      Behind X: ?.
+      In front of X: ?.
+      Behind and to the right of X: C.
+      To the right of X: ?.
+      In front and to the right of X: H.
+      """
+}
+
+test "a nearby person is placed if their name is missing or shared" {
+  expect caption(["@ Sy    @       @ Ly", "", "", "@ Ba    @       @ SY", "*       *       *"])
+      .last_items(3)
+    == [
+      "In front of Ba: [unidentified].",
+      "In front of the unidentified person (front row, 2nd from left): [unidentified].",
+      "In front of SY (front row, 3rd from left): [unidentified].",
+    ]
+}
+
+// The tests below draw a crowd of any shape, and check what's printed against where each head is
+// seen. They take the rows as printed, since rows.tests checks how those are found.
 
 test "each sentence runs from the viewer's left, and the titled rows come first" (seed: u64) {
   var rng = random.new(seed)
