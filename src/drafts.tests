@@ -40,6 +40,13 @@ test "a draft has a name only if it fits just one head, and prints it as a capti
   expect report.draft_rows("* Sy    * Ba").text == ""
 }
 
+test "--rows gives places for names that differ only in accents" with scenarios {
+  with_tool(() => {
+    typed = "@ Koné      @ Kone      @ Awa\n"
+    expect run_command("--rows", input: typed) == CommandResult { stdout: "= 1/1; 1/13; Awa\n" }
+  })
+}
+
 test "a draft of stated rows has the same rows and tags, in the caption's order" (seed: u64) {
   var rng = random.new(seed), expected = ""
   sitting = draw_sitting(edit rng)

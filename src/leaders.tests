@@ -162,6 +162,23 @@ test "a leader that ends in a bend isn't queried over a head that it turns away 
   })
 }
 
+test "a head behind a bend of two slants isn't named, even if there's no other" with scenarios {
+  with_tool(() => {
+    typed = """
+             @
+      Awa ----\\
+               \\
+
+      """
+    expect run_command("", input: typed) == CommandResult {
+      exit_code: 1,
+      stdout: "Pictured: [unidentified].\n\nKey\n\n  1\n\n1  [unidentified]\n",
+      stderr: "query: the leader from \"Awa\" (line 2, column 1) reaches no head. Whose name is"
+        + " it?\n",
+    }
+  })
+}
+
 test "no other bend gives a name to the head that it turns away from" {
   text = each(
     drawn(["       @", `Awa ----\`, `         \`]),
@@ -174,6 +191,38 @@ test "no other bend gives a name to the head that it turns away from" {
   )
   expect names(text) == "_"
   expect asked(text) is [query] and query.ends_with("reaches no head. Whose name is it?")
+}
+
+test "a head behind a bend of two slants may be a fork, if there's another" with scenarios {
+  with_tool(() => {
+    typed = """
+             @
+      Awa ----\\
+               \\
+                @
+
+      """
+    expect run_command("", input: typed) == CommandResult {
+      exit_code: 1,
+      stdout: """
+        Back row: [unidentified].
+        Front row: [unidentified].
+
+        Key
+
+          1
+
+
+             2
+
+        1  [unidentified]  back row
+        2  [unidentified]  front row
+
+        """,
+      stderr: "query: the leader from \"Awa\" (line 2, column 1) could lead to the heads at "
+        + "line 1, column 8 and at line 4, column 11. Which is it?\n",
+    }
+  })
 }
 
 test "a leader that touches one head and goes on to another is queried" {

@@ -45,11 +45,31 @@ test "the example in README.md has the captions that it shows" with scenarios {
       Front row, left to right: Kadiatou, Nana, Awa Traoré, Fanta, Marie-Ange.
       In front of Awa Traoré: Ali.
       """
-    expect run_command("wedding --columns 12-40 --mirror").stdout.cut_text("\n\n").0 == """
-      Back row, left to right: [unidentified], Seydou Keïta.
-      Front row, left to right: Fanta, Awa Traoré, Nana.
-      In front of Awa Traoré: Ali.
-      """
+    expect run_command("wedding --columns 12-40 --mirror") == CommandResult {
+      stdout: """
+        Back row, left to right: [unidentified], Seydou Keïta.
+        Front row, left to right: Fanta, Awa Traoré, Nana.
+        In front of Awa Traoré: Ali.
+
+        Key
+
+            1           2
+
+
+
+
+          3         4         5
+                    6
+
+        1  [unidentified]  back row
+        2  Seydou Keïta    back row
+        3  Fanta           front row
+        4  Awa Traoré      front row
+        5  Nana            front row
+        6  Ali             in front of Awa Traoré
+
+        """,
+    }
   })
 }
 

@@ -218,6 +218,70 @@ test "more than three children on laps still aren't a row" {
   ])
 }
 
+test "four children on the laps of a widely spaced row are between rows" with scenarios {
+  with_tool(() => {
+    typed = """
+      @ Sy      @ Ba      @ Ly      @ Bo      @ Ka      @ Sow     @ Dia     @ Fall
+
+
+           @ Oumar             @ Fanta             @ Issa              @ Nana
+           @ Adi               @ Bibi              @ Coco              @ Didi
+
+
+      @ Awa     @ Ami     @ Ali     @ Sira    @ Bala    @ Oury    @ Sidi    @ Tata
+
+      """
+    expect run_command("", input: typed) == CommandResult {
+      stdout: """
+        Back row, left to right: Sy, Ba, Ly, Bo, Ka, Sow, Dia, Fall.
+        Middle row, left to right: Oumar, Fanta, Issa, Nana.
+        Front row, left to right: Awa, Ami, Ali, Sira, Bala, Oury, Sidi, Tata.
+        In front of Oumar: Adi.
+        In front of Fanta: Bibi.
+        In front of Issa: Coco.
+        In front of Nana: Didi.
+
+        Key
+
+          1         2         3         4         5         6         7         8
+
+
+               9                   10                  11                  12
+               21                  22                  23                  24
+
+
+          13        14        15        16        17        18        19        20
+
+         1  Sy     back row
+         2  Ba     back row
+         3  Ly     back row
+         4  Bo     back row
+         5  Ka     back row
+         6  Sow    back row
+         7  Dia    back row
+         8  Fall   back row
+         9  Oumar  middle row
+        10  Fanta  middle row
+        11  Issa   middle row
+        12  Nana   middle row
+        13  Awa    front row
+        14  Ami    front row
+        15  Ali    front row
+        16  Sira   front row
+        17  Bala   front row
+        18  Oury   front row
+        19  Sidi   front row
+        20  Tata   front row
+        21  Adi    in front of Oumar
+        22  Bibi   in front of Fanta
+        23  Coco   in front of Issa
+        24  Didi   in front of Nana
+
+        """,
+    }
+  })
+}
+
 test "a few people side by side are a row, wherever it is" {
   expect_rows(["1   1   1   1   1   1", "", "      2   2   2", "", "3   3   3   3   3   3"])
   expect_rows(["    1   1", "", "2   2   2   2   2", "", "    3   3"])

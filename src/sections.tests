@@ -1,9 +1,11 @@
 // Tests of how rows are titled, and how people between them are described.
 import random
+import server/scenarios { CommandResult, run_command }
 import ./caption { caption }
 import ./crowds {
   Group, Sitter, draw_crowd, draw_view, groups_in, model_ordinal, model_titles, print_crowd,
 }
+import ./main { with_tool }
 import ./output
 import ./view { View }
 
@@ -54,6 +56,39 @@ test "a nearby person is placed if their name is missing or shared" {
       "In front of the unidentified person (front row, 2nd from left): [unidentified].",
       "In front of SY (front row, 3rd from left): [unidentified].",
     ]
+}
+
+test "a description takes Ba and BA for one name, but not Koné and Kone" with scenarios {
+  with_tool(() => {
+    typed = """
+      @ Koné      @ Kone      @ Ba      @ BA      @ Sy, Awa
+
+      * Ali                   * Bo
+
+      """
+    expect run_command("", input: typed) == CommandResult {
+      stdout: """
+        Left to right: Koné; Kone; Ba; BA; Sy, Awa.
+        In front of Koné: Ali.
+        In front of Ba (3rd from left): Bo.
+
+        Key
+
+          1           2           3         4         5
+
+          6                       7
+
+        1  Koné
+        2  Kone
+        3  Ba
+        4  BA
+        5  Sy, Awa
+        6  Ali      in front of Koné
+        7  Bo       in front of Ba (3rd from left)
+
+        """,
+    }
+  })
 }
 
 // The tests below draw a crowd of any shape, and check what's printed against where each head is

@@ -146,6 +146,21 @@ test "row lines may come first, and a tag is part of a description" with scenari
   })
 }
 
+test "a print that shows nobody from a stated row is grouped afresh, with no tag" with scenarios {
+  with_tool(() => {
+    typed = """
+      @ Sy      @ Ba
+
+      * Ali     * Bo
+      = seated: Sy; Ba
+
+      """
+    expect run_command("--lines 3-", input: typed) == CommandResult {
+      stdout: "Left to right: Ali, Bo.\n\nKey\n\n  1         2\n\n1  Ali\n2  Bo\n",
+    }
+  })
+}
+
 test "a tag takes a capital only where it opens the sentence" {
   (tag, opening) = each(
     ("élèves", "Élèves"),

@@ -1,6 +1,6 @@
 // Tests of what a crop or a mirror does to a print.
 import random
-import server/scenarios { run_command }
+import server/scenarios { CommandResult, run_command }
 import ./crowds { Sitter, draw_crowd, draw_view, groups_in }
 import ./main { refused, with_tool }
 import ./output
@@ -54,6 +54,18 @@ test "nobody is described by someone who's cropped away" {
 test "cropping away one of two heads doesn't settle a tie" {
   expect caption_in("@ Awa @", columns(1, 5)) == "Pictured: [unidentified]."
   expect report.make("@ Awa @", columns(1, 5)).queries.size == 1
+}
+
+test "a tie is queried in full, though the print shows one of its heads" with scenarios {
+  with_tool(() => {
+    typed = "@ Awa @ Moussa\n"
+    expect run_command("--columns -5", input: typed) == CommandResult {
+      exit_code: 1,
+      stdout: "Pictured: [unidentified].\n\nKey\n\n  1\n\n1  [unidentified]\n",
+      stderr: "query: \"Awa\" (line 1, column 3) is equally close to the heads at line 1, "
+        + "column 1 and at line 1, column 7. Which is it?\n",
+    }
+  })
 }
 
 test "every query is printed, even for a part that's cropped away" with scenarios {
