@@ -1,9 +1,9 @@
-// Follows the leader lines in a sketch, to find what each one joins.
+// Follows the leaders in a sketch, to find what each one joins.
 import graph
 import ./geometry { Point, squared_distance }
 import ./sketch { Head, Label, Sketch, Stroke }
 
-// A line may stop short of its target by two columns, or by a line and a column.
+// A leader may stop short of its target by two columns, or by a line and a column.
 const squared_reach = 5
 
 // All the strokes that are joined together, and what they lead to. `start` is the first stroke.
@@ -21,11 +21,11 @@ pub fn trace(sketch: Sketch) -> List<Leader> {
   pieces = grid.unbroken_pieces()
   contacts = sketch.strokes.map(stroke => grid.contacts(stroke, pieces))
 
-  var lines = graph.UnionFind.new(), neighbors = List.filled(contacts.size, List<Stroke>())
+  var joined = graph.UnionFind.new(), neighbors = List.filled(contacts.size, List<Stroke>())
   for index, marks in contacts {
     for mark in marks {
       :stroke(other) = mark else continue
-      _ = lines.union(index, other)
+      _ = joined.union(index, other)
       neighbors[index].push(sketch.strokes[other])
       neighbors[other].push(sketch.strokes[index])
     }
@@ -33,15 +33,15 @@ pub fn trace(sketch: Sketch) -> List<Leader> {
 
   var leaders = Map<Size, Leader>(), with_a_head = Set<Size>()
   for index, marks in contacts {
-    line = lines.find(index)
+    root = joined.find(index)
     stroke = sketch.strokes[index]
-    edit leader = leaders.get_or_insert(line, Leader { start: stroke.at })
+    edit leader = leaders.get_or_insert(root, Leader { start: stroke.at })
     for mark in marks {
       match mark {
         :head(number) => {
           head = sketch.heads[number].at
           leader.heads.push_unique(head)
-          if not turns_from(head, stroke, neighbors[index]) { with_a_head.add(line) }
+          if not turns_from(head, stroke, neighbors[index]) { with_a_head.add(root) }
         }
         :label(number) => leader.labels.push_unique(sketch.labels[number])
         :stroke(_) => {}
@@ -49,9 +49,9 @@ pub fn trace(sketch: Sketch) -> List<Leader> {
     }
   }
 
-  // A head that a line turns away from may be a fork, which is queried, but never gets the name.
-  for line, edit leader in leaders {
-    if leader.heads.size == 1 and not with_a_head.has(line) { leader.heads.clear() }
+  // A head that a leader turns away from may be a fork, which is queried, but never gets the name.
+  for root, edit leader in leaders {
+    if leader.heads.size == 1 and not with_a_head.has(root) { leader.heads.clear() }
   }
 
   leaders.values()
@@ -88,8 +88,8 @@ fn Grid.unbroken_pieces(self) -> Map<Point, Size> {
   numbers
 }
 
-// Returns what a stroke points straight at, and also what's nearest to it where it ends a line.
-// That's never its own piece of the line, which may well be nearer than what it leads to.
+// Returns what a stroke points straight at, and also what's nearest to it where it ends a leader.
+// That's never its own piece of the leader, which may well be nearer than what it leads to.
 fn Grid.contacts(self, stroke: Stroke, pieces: Map<Point, Size>) -> List<Mark> {
   joined = @joined_to(stroke)
   var found = (joined + @tips(stroke)).filter_map(at => @marks.get(at))
@@ -109,7 +109,7 @@ fn Grid.stroke_at(self, at: Point) -> Stroke? {
   if @marks.get(at) is some(:stroke(index)) { @strokes[index] } else { none }
 }
 
-// Returns all that are equally near, so that a line that ends between two heads leads to both.
+// Returns all that are equally near, so that a leader that ends between two heads leads to both.
 fn Grid.nearest_marks(self, tip: Point, among: [Point]) -> List<Mark> {
   in_reach = among.filter(at => squared_distance(tip, at) <= squared_reach and @marks.has(at))
   least = in_reach.map(at => squared_distance(tip, at)).min() else return []
@@ -127,7 +127,7 @@ fn around(center: Point) -> List<Point> {
 }
 
 // The way that a stroke runs, as lines down and columns across.
-fn direction(stroke: Stroke) -> (Int, Int) {
+fn heading(stroke: Stroke) -> (Int, Int) {
   match stroke.shape {
     :level => (0, 1)
     :upright => (1, 0)
@@ -140,10 +140,10 @@ fn direction(stroke: Stroke) -> (Int, Int) {
 // The places that a stroke points at. A corner only joins what points at it, or another corner.
 fn Grid.tips(self, stroke: Stroke) -> List<Point> {
   if stroke.shape is :corner { return [] }
-  (down, across) = direction(stroke)
+  (down, across) = heading(stroke)
   (before, after) = (stroke.at.moved(-down, -across), stroke.at.moved(down, across))
 
-  // A slant that ends a level line, as in `--\`, points only onward.
+  // A slant that ends a level run, as in `--\`, points only onward.
   if stroke.shape is :rising | :falling {
     match (@is_level_at(stroke.at.moved(0, -1)), @is_level_at(stroke.at.moved(0, 1))) {
       (true, false) if @stroke_at(after) is none => return [after]
@@ -165,7 +165,7 @@ fn Grid.are_joined(self, a: Stroke, b: Stroke) -> Bool {
   @tips(a).has(b.at) or @tips(b).has(a.at)
 }
 
-// A stroke in the middle of a line has no loose tip, so a line can pass close to a head.
+// A stroke in the middle of a leader has no loose tip, so a leader can pass close to a head.
 fn Grid.loose_tips(self, stroke: Stroke, joined: [Point]) -> List<Point> {
   if joined.size > 1 { return [] }
   if stroke.shape is :corner { return [stroke.at] }
@@ -174,7 +174,7 @@ fn Grid.loose_tips(self, stroke: Stroke, joined: [Point]) -> List<Point> {
     .filter(tip => squared_distance(tip, previous) > squared_distance(stroke.at, previous))
 }
 
-// True if the line bends at this stroke, and either goes on from it or has the head at its back.
+// True if the leader bends at this stroke, and either goes on from it or has the head at its back.
 fn turns_from(head: Point, stroke: Stroke, neighbors: [Stroke]) -> Bool {
   if neighbors.all(other => other.shape == stroke.shape) { return false }
   [side] = Set.of(neighbors.map(other => side_of(stroke, other.at))).keys() else return true
@@ -183,6 +183,6 @@ fn turns_from(head: Point, stroke: Stroke, neighbors: [Stroke]) -> Bool {
 
 // Returns 1 or -1 for a place that's toward one end of the stroke, and 0 for one that's abreast.
 fn side_of(stroke: Stroke, at: Point) -> Int {
-  (down, across) = direction(stroke)
+  (down, across) = heading(stroke)
   ((at.line - stroke.at.line) * down + (at.column - stroke.at.column) * across).sign()
 }

@@ -11,10 +11,10 @@ pub data Person { head: Head, label: Label? }
 pub type Query =
   | torn(Label, List<Point>)     // The name is equally close to these heads.
   | adrift(Label)                // The name is beside no head.
-  | forked(Label, List<Point>)   // The name's line leads to all of these heads.
-  | dead_end(Label)              // The name's line leads to no head.
-  | tangled(Label)               // The name is on several lines, or shares its line.
-  | unlabeled(Point)             // The line that starts here has no name.
+  | forked(Label, List<Point>)   // The name's leader goes to all of these heads.
+  | dead_end(Label)              // The name's leader goes to no head.
+  | tangled(Label)               // The name is on several leaders, or shares its leader.
+  | unlabeled(Point)             // The leader that starts here has no name.
   | crowded(Point, List<Label>)  // All of these names are for one head.
 
 pub data Naming { people: List<Person>, queries: List<Query> }
@@ -34,8 +34,8 @@ pub fn attach(sketch: Sketch) -> Naming {
   assign(sketch.heads, sketch.labels, leaders.trace(sketch))
 }
 
-fn assign(heads: [Head], labels: [Label], lines: [Leader]) -> Naming {
-  proved require every line in lines { leaders.leads_among(line, heads) }
+fn assign(heads: [Head], labels: [Label], traced: [Leader]) -> Naming {
+  proved require every leader in traced { leaders.leads_among(leader, heads) }
 
   // Each head is one person, named or not.
   claim result.people.map(person => person.head) == heads
@@ -43,13 +43,13 @@ fn assign(heads: [Head], labels: [Label], lines: [Leader]) -> Naming {
   // A name only goes to a head that nothing else could be meant for.
   claim every person in result.people {
     if person.label is some(label) {
-      labels.has(label) and singles_out(label, person.head.at, heads, lines)
+      labels.has(label) and singles_out(label, person.head.at, heads, traced)
     }
   }
 
   // A name that's equally close to two heads is given to nobody, and is queried.
   claim every label in labels {
-    if not is_on_leader(label, lines) and is_tied(label, heads) {
+    if not is_on_leader(label, traced) and is_tied(label, heads) {
       result.people.all(person => person.label != label)
         and result.queries.any(query => is_about(query, label))
     }
@@ -64,37 +64,37 @@ fn assign(heads: [Head], labels: [Label], lines: [Leader]) -> Naming {
   // A clear name is given to its head, and isn't queried.
   claim every label in labels {
     every person in result.people {
-      if is_clear(label, person.head.at, heads, labels, lines) {
+      if is_clear(label, person.head.at, heads, labels, traced) {
         person.label == label and not result.queries.any(query => is_about(query, label))
       }
     }
   }
 
   // Nothing at all is queried if every name is clear and every leader has a name.
-  claim if is_all_clear(heads, labels, lines) { result.queries.size == 0 }
+  claim if is_all_clear(heads, labels, traced) { result.queries.size == 0 }
 
-  readings = labels.map(label => Reading { label, verdict: judge(label, heads, lines) })
+  readings = labels.map(label => Reading { label, verdict: judge(label, heads, traced) })
   prove every reading in readings {
-    labels.has(reading.label) and reading.verdict == judge(reading.label, heads, lines)
+    labels.has(reading.label) and reading.verdict == judge(reading.label, heads, traced)
   }
 
   prove every head: Point {
     readings.count(reading => reading.is_for(head))
-      == labels.count(other => points_to(other, head, heads, lines))
+      == labels.count(other => points_to(other, head, heads, traced))
   }
 
   people = heads.map(head => Person { head, label: sole_label(head.at, readings) })
-  Naming { people, queries: queries(heads, readings, lines) }
+  Naming { people, queries: queries(heads, readings, traced) }
 }
 
-spec fn is_on_leader(label: Label, lines: [Leader]) -> Bool {
-  any line in lines { line.labels.has(label) }
+spec fn is_on_leader(label: Label, traced: [Leader]) -> Bool {
+  any leader in traced { leader.labels.has(label) }
 }
 
-spec fn singles_out(label: Label, head: Point, heads: [Head], lines: [Leader]) -> Bool {
-  if is_on_leader(label, lines) {
-    every line in lines {
-      if line.labels.has(label) { line.labels.size == 1 and line.heads == [head] }
+spec fn singles_out(label: Label, head: Point, heads: [Head], traced: [Leader]) -> Bool {
+  if is_on_leader(label, traced) {
+    every leader in traced {
+      if leader.labels.has(label) { leader.labels.size == 1 and leader.heads == [head] }
     }
   } else {
     every other in heads {
@@ -103,9 +103,9 @@ spec fn singles_out(label: Label, head: Point, heads: [Head], lines: [Leader]) -
   }
 }
 
-spec fn is_all_clear(heads: [Head], labels: [Label], lines: [Leader]) -> Bool {
-  lines.all(line => line.labels.size > 0) and every label in labels {
-    any head in heads { is_clear(label, head.at, heads, labels, lines) }
+spec fn is_all_clear(heads: [Head], labels: [Label], traced: [Leader]) -> Bool {
+  traced.all(leader => leader.labels.size > 0) and every label in labels {
+    any head in heads { is_clear(label, head.at, heads, labels, traced) }
   }
 }
 
@@ -115,15 +115,16 @@ spec fn is_clear(
   head: Point,
   heads: [Head],
   labels: [Label],
-  lines: [Leader],
+  traced: [Leader],
 ) -> Bool {
-  points_to(label, head, heads, lines)
-    and labels.count(other => points_to(other, head, heads, lines)) == 1
+  points_to(label, head, heads, traced)
+    and labels.count(other => points_to(other, head, heads, traced)) == 1
 }
 
-spec fn points_to(label: Label, head: Point, heads: [Head], lines: [Leader]) -> Bool {
-  if is_on_leader(label, lines) {
-    lines.count(line => line.labels.has(label)) == 1 and singles_out(label, head, heads, lines)
+spec fn points_to(label: Label, head: Point, heads: [Head], traced: [Leader]) -> Bool {
+  if is_on_leader(label, traced) {
+    traced.count(leader => leader.labels.has(label)) == 1
+      and singles_out(label, head, heads, traced)
   } else {
     is_beside(label, head, heads)
   }
@@ -166,23 +167,23 @@ spec fn is_about(query: Query, label: Label) -> Bool {
   }
 }
 
-// A name that's on a leader line never falls back to the head beside it.
-fn judge(label: Label, heads: [Head], lines: [Leader]) -> Verdict {
+// A name that's on a leader never falls back to the head beside it.
+fn judge(label: Label, heads: [Head], traced: [Leader]) -> Verdict {
   claim every head: Point {
-    (result == :belongs(head)) == points_to(label, head, heads, lines)
+    (result == :belongs(head)) == points_to(label, head, heads, traced)
   }
 
   claim if result is :doubtful(query) {
     every other: Label { is_about(query, other) == (other == label) }
   }
 
-  own_lines = lines.filter(line => line.labels.has(label))
-  if own_lines.is_empty() { return by_nearness(label, heads) }
-  if own_lines.size > 1 or own_lines[0].labels.size > 1 { return :doubtful(:tangled(label)) }
-  match own_lines[0].heads {
+  own_leaders = traced.filter(leader => leader.labels.has(label))
+  if own_leaders.is_empty() { return by_nearness(label, heads) }
+  if own_leaders.size > 1 or own_leaders[0].labels.size > 1 { return :doubtful(:tangled(label)) }
+  match own_leaders[0].heads {
     [] => :doubtful(:dead_end(label))
     [head] => :belongs(head)
-    else => :doubtful(:forked(label, own_lines[0].heads))
+    else => :doubtful(:forked(label, own_leaders[0].heads))
   }
 }
 
@@ -240,7 +241,7 @@ fn sole_label(head: Point, readings: [Reading]) -> Label? {
   if rivals.size == 1 { rivals[0].label } else { none }
 }
 
-fn queries(heads: [Head], readings: [Reading], lines: [Leader]) -> List<Query> {
+fn queries(heads: [Head], readings: [Reading], traced: [Leader]) -> List<Query> {
   claim every reading in readings {
     if reading.verdict is :doubtful(query) { result.has(query) }
   }
@@ -249,19 +250,20 @@ fn queries(heads: [Head], readings: [Reading], lines: [Leader]) -> List<Query> {
     if crowding(head.at, readings) is some(query) { result.has(query) }
   }
 
-  claim every query in result { has_cause(query, readings, lines) }
+  claim every query in result { has_cause(query, readings, traced) }
 
   doubts =
     readings.filter_map(reading => if reading.verdict is :doubtful(query) { query } else { none })
   crowds = heads.filter_map(head => crowding(head.at, readings))
-  unlabeled = lines.filter(line => line.labels.is_empty()).map(line => Query.unlabeled(line.start))
+  unlabeled =
+    traced.filter(leader => leader.labels.is_empty()).map(leader => Query.unlabeled(leader.start))
   doubts + crowds + unlabeled
 }
 
-spec fn has_cause(query: Query, readings: [Reading], lines: [Leader]) -> Bool {
+spec fn has_cause(query: Query, readings: [Reading], traced: [Leader]) -> Bool {
   (any reading in readings { reading.verdict == :doubtful(query) })
     or is_real_crowd(query, readings)
-    or (query is :unlabeled(_) and any line in lines { line.labels.size == 0 })
+    or (query is :unlabeled(_) and any leader in traced { leader.labels.size == 0 })
 }
 
 spec fn is_real_crowd(query: Query, readings: [Reading]) -> Bool {
