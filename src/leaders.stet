@@ -1,5 +1,7 @@
-// Follows the leaders in a sketch, to find what each one joins.
+// Follows the leaders in a sketch, to find what each one joins. bends.stet has the rule for what's
+// behind a bend.
 import graph
+import ./bends { Sighting }
 import ./geometry { Point, squared_distance }
 import ./sketch { Head, Label, Sketch, Stroke }
 
@@ -14,53 +16,58 @@ type Mark = head(Size) | label(Size) | stroke(Size)
 
 type Grid { marks: Map<Point, Mark>, strokes: List<Stroke> }
 
+// A stroke with all that it touches. Its neighbors are the strokes that it touches or is touched
+// by.
+data Segment { stroke: Stroke, contacts: List<Mark>, neighbors: List<Stroke> = [] }
+
 pub fn trace(sketch: Sketch) -> List<Leader> {
   claim every leader in result { leads_among(leader, sketch.heads) }
 
-  grid = Grid.of(sketch)
-  pieces = grid.unbroken_pieces()
-  contacts = sketch.strokes.map(stroke => grid.contacts(stroke, pieces))
-
-  var joined = graph.UnionFind.new(), neighbors = List.filled(contacts.size, List<Stroke>())
-  for index, marks in contacts {
-    for mark in marks {
-      :stroke(other) = mark else continue
-      _ = joined.union(index, other)
-      neighbors[index].push(sketch.strokes[other])
-      neighbors[other].push(sketch.strokes[index])
-    }
-  }
-
-  var leaders = Map<Size, Leader>(), with_a_head = Set<Size>()
-  for index, marks in contacts {
-    root = joined.find(index)
-    stroke = sketch.strokes[index]
-    edit leader = leaders.get_or_insert(root, Leader { start: stroke.at })
-    for mark in marks {
-      match mark {
-        :head(number) => {
-          head = sketch.heads[number].at
-          leader.heads.push_unique(head)
-          if not turns_from(head, stroke, neighbors[index]) { with_a_head.add(root) }
-        }
-        :label(number) => leader.labels.push_unique(sketch.labels[number])
-        :stroke(_) => {}
-      }
-    }
-  }
-
-  // A head that a leader turns away from may be a fork, which is queried, but never gets the name.
-  for root, edit leader in leaders {
-    if leader.heads.size == 1 and not with_a_head.has(root) { leader.heads.clear() }
-  }
-
-  leaders.values()
+  segments = Grid.of(sketch).segments()
+  join(segments).map(members => gather(members, segments, sketch))
 }
 
 pub spec fn leads_among(leader: Leader, heads: [Head]) -> Bool {
   every at in leader.heads {
     any head in heads { head.at == at }
   }
+}
+
+// Returns the positions of each leader's segments. All are in reading order.
+fn join(segments: [Segment]) -> List<List<Size>> {
+  var sets = graph.UnionFind.new()
+  for index, segment in segments {
+    for mark in segment.contacts {
+      if mark is :stroke(other) { _ = sets.union(index, other) }
+    }
+  }
+
+  var members = Map<Size, List<Size>>()
+  for index in 0..segments.size { members.get_or_insert(sets.find(index), []).push(index) }
+  members.values()
+}
+
+// Collects the names and the heads that one leader's segments touch.
+fn gather(members: [Size], segments: [Segment], sketch: Sketch) -> Leader {
+  claim leads_among(result, sketch.heads)
+
+  var labels = List<Label>(), sightings = List<Sighting>()
+  for member in members {
+    segment = segments[member]
+    for mark in segment.contacts {
+      match mark {
+        :head(index) => {
+          head = sketch.heads[index].at
+          is_behind_bend = bends.turns_from(head, segment.stroke, segment.neighbors)
+          sightings.push(Sighting { head, is_behind_bend })
+        }
+        :label(index) => labels.push_unique(sketch.labels[index])
+        :stroke(_) => {}
+      }
+    }
+  }
+
+  Leader { start: segments[members[0]].stroke.at, labels, heads: bends.heads_led_to(sightings) }
 }
 
 fn Grid.of(sketch: Sketch) -> Grid {
@@ -74,11 +81,31 @@ fn Grid.of(sketch: Sketch) -> Grid {
   Grid { marks, strokes: sketch.strokes }
 }
 
-// Gives the place of each stroke a number, which it shares with all that it reaches without a gap.
-fn Grid.unbroken_pieces(self) -> Map<Point, Size> {
-  var pieces = graph.UnionFind.new()
+// Returns a segment for each stroke, in the same order.
+fn Grid.segments(self) -> List<Segment> {
+  joins = @strokes.map(stroke => @joined_to(stroke))
+  pieces = @unbroken_pieces(joins)
+  var segments = List.filled_by(@strokes.size, index => {
+    stroke = @strokes[index]
+    Segment { stroke, contacts: @contacts(stroke, joins[index], pieces) }
+  })
+
   for index, stroke in @strokes {
-    for at in @joined_to(stroke) {
+    for mark in copy segments[index].contacts {
+      :stroke(other) = mark else continue
+      segments[index].neighbors.push(@strokes[other])
+      segments[other].neighbors.push(stroke)
+    }
+  }
+
+  segments
+}
+
+// Gives the place of each stroke a number, which it shares with all that it reaches without a gap.
+fn Grid.unbroken_pieces(self, joins: [List<Point>]) -> Map<Point, Size> {
+  var pieces = graph.UnionFind.new()
+  for index, joined in joins {
+    for at in joined {
       if @marks.get(at) is some(:stroke(other)) { _ = pieces.union(index, other) }
     }
   }
@@ -90,8 +117,7 @@ fn Grid.unbroken_pieces(self) -> Map<Point, Size> {
 
 // Returns what a stroke points straight at, and also what's nearest to it where it ends a leader.
 // That's never its own piece of the leader, which may well be nearer than what it leads to.
-fn Grid.contacts(self, stroke: Stroke, pieces: Map<Point, Size>) -> List<Mark> {
-  joined = @joined_to(stroke)
+fn Grid.contacts(self, stroke: Stroke, joined: [Point], pieces: Map<Point, Size>) -> List<Mark> {
   var found = (joined + @tips(stroke)).filter_map(at => @marks.get(at))
   for tip in @loose_tips(stroke, joined) {
     others = around(tip).filter(at => pieces.get(at) != pieces.get(stroke.at))
@@ -126,36 +152,7 @@ fn around(center: Point) -> List<Point> {
   places
 }
 
-// The way that a stroke runs, as lines down and columns across.
-fn heading(stroke: Stroke) -> (Int, Int) {
-  match stroke.shape {
-    :level => (0, 1)
-    :upright => (1, 0)
-    :rising => (-1, 1)
-    :falling => (1, 1)
-    :corner => (0, 0)
-  }
-}
-
-// The places that a stroke points at. A corner only joins what points at it, or another corner.
-fn Grid.tips(self, stroke: Stroke) -> List<Point> {
-  if stroke.shape is :corner { return [] }
-  (down, across) = heading(stroke)
-  (before, after) = (stroke.at.moved(-down, -across), stroke.at.moved(down, across))
-
-  // A slant that ends a level run, as in `--\`, points only onward.
-  if stroke.shape is :rising | :falling {
-    match (@is_level_at(stroke.at.moved(0, -1)), @is_level_at(stroke.at.moved(0, 1))) {
-      (true, false) if @stroke_at(after) is none => return [after]
-      (false, true) if @stroke_at(before) is none => return [before]
-      else => {}
-    }
-  }
-
-  [before, after]
-}
-
-fn Grid.is_level_at(self, at: Point) -> Bool { @stroke_at(at)?.shape == :level }
+fn Grid.tips(self, stroke: Stroke) -> List<Point> { bends.tips(stroke, at => @stroke_at(at)) }
 
 fn Grid.are_joined(self, a: Stroke, b: Stroke) -> Bool {
   if a.shape is :corner and b.shape is :corner {
@@ -172,17 +169,4 @@ fn Grid.loose_tips(self, stroke: Stroke, joined: [Point]) -> List<Point> {
   [previous] = joined else return @tips(stroke)
   @tips(stroke)
     .filter(tip => squared_distance(tip, previous) > squared_distance(stroke.at, previous))
-}
-
-// True if the leader bends at this stroke, and either goes on from it or has the head at its back.
-fn turns_from(head: Point, stroke: Stroke, neighbors: [Stroke]) -> Bool {
-  if neighbors.all(other => other.shape == stroke.shape) { return false }
-  [side] = Set.of(neighbors.map(other => side_of(stroke, other.at))).keys() else return true
-  side != 0 and side == side_of(stroke, head)
-}
-
-// Returns 1 or -1 for a place that's toward one end of the stroke, and 0 for one that's abreast.
-fn side_of(stroke: Stroke, at: Point) -> Int {
-  (down, across) = heading(stroke)
-  ((at.line - stroke.at.line) * down + (at.column - stroke.at.column) * across).sign()
 }
