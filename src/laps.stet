@@ -12,14 +12,14 @@ pub fn find_doubtful(heads: [Head], sketched_rows: [Row]) -> List<Point> {
   claim result == heads.filter(head => is_in_doubt(head, heads, sketched_rows)).map(head => head.at)
 
   unheld = Set.of(heads.filter(head => not head.is_held).map(head => head.at))
-  in_rows = Set.of(sketched_rows.flat_map(row => row))
+  in_rows = Set.of(sketched_rows.flat_map(row => row.heads))
   var doubtful = List<Point>()
   for index, head in heads {
     invariant doubtful
       == heads[..index].filter(done => is_in_doubt(done, heads, sketched_rows)).map(done => done.at)
 
     // The two sets say the same as the lists that they were made from.
-    prove in_rows.has(head.at) == any row in sketched_rows { row.has(head.at) }
+    prove in_rows.has(head.at) == any row in sketched_rows { row.heads.has(head.at) }
     prove (any other: Point { unheld.has(other) and is_right_below(head.at, other) })
       == any upper in heads { not upper.is_held and is_right_below(head.at, upper.at) }
 
@@ -33,7 +33,7 @@ pub fn find_doubtful(heads: [Head], sketched_rows: [Row]) -> List<Point> {
 
 spec fn is_in_doubt(lower: Head, heads: [Head], sketched_rows: [Row]) -> Bool {
   not lower.is_held
-    and (any row in sketched_rows { row.has(lower.at) })
+    and (any row in sketched_rows { row.heads.has(lower.at) })
     and any upper in heads { not upper.is_held and is_right_below(lower.at, upper.at) }
 }
 

@@ -2,7 +2,7 @@
 import ./direction
 import ./geometry { Point }
 import ./naming { Person }
-import ./rows
+import ./rows { Row }
 import ./sketch { Head }
 import ./view { View }
 
@@ -12,16 +12,13 @@ const placeholder = "[unidentified]"
 // between rows. `tag` is their row's.
 pub data Figure { person: Person, at: Point, row: Int?, tag: Text? }
 
-// A row that's found or stated. Only a stated one can have a tag, and its heads are in any order.
-pub data TaggedRow { heads: List<Point>, tag: Text? = none }
-
 // Rows come from the whole sketch, so that a crop doesn't regroup people. A held child is in none.
-pub fn rows_in_sketch(heads: [Head]) -> List<rows.Row> {
+pub fn rows_in_sketch(heads: [Head]) -> List<Row> {
   rows.find(heads.filter(head => not head.is_held).map(head => head.at))
 }
 
 // Lists the rows from back to front, and then those between rows, each from left to right.
-pub fn arrange(people: [Person], sketched_rows: [TaggedRow], view: View) -> List<Figure> {
+pub fn arrange(people: [Person], sketched_rows: [Row], view: View) -> List<Figure> {
   // Everyone inside the crop is listed once, with their own name or lack of one, and nobody else.
   claim every someone: Person {
     result.count(figure => figure.person == someone)
@@ -85,7 +82,7 @@ pub spec fn is_as_seen(figure: Figure, view: View) -> Bool {
     and figure.at.column == if view.is_mirrored { -sketched.column } else { sketched.column }
 }
 
-pub spec fn keeps_to(figure: Figure, sketched_rows: [TaggedRow], view: View) -> Bool {
+pub spec fn keeps_to(figure: Figure, sketched_rows: [Row], view: View) -> Bool {
   shows_a_row = any row in sketched_rows {
     any at in row.heads { is_inside(at, view) }
   }
@@ -95,7 +92,7 @@ pub spec fn keeps_to(figure: Figure, sketched_rows: [TaggedRow], view: View) -> 
     and is_tagged_by(figure, sketched_rows)
 }
 
-spec fn is_numbered_by(head: Point, row: Int?, found: [TaggedRow]) -> Bool {
+spec fn is_numbered_by(head: Point, row: Int?, found: [Row]) -> Bool {
   if row is some(number) {
     0 <= number < found.size and found[number].heads.has(head)
   } else {
@@ -103,7 +100,7 @@ spec fn is_numbered_by(head: Point, row: Int?, found: [TaggedRow]) -> Bool {
   }
 }
 
-spec fn is_tagged_by(figure: Figure, found: [TaggedRow]) -> Bool {
+spec fn is_tagged_by(figure: Figure, found: [Row]) -> Bool {
   number = figure.row else return figure.tag is none
   0 <= number < found.size and figure.tag == found[number].tag
 }
@@ -127,16 +124,14 @@ pub spec fn is_in_earlier_row(a: Figure, b: Figure) -> Bool {
 
 // If the print shows nobody from a row of the sketch, those that it does show have to make the
 // rows.
-fn rows_in_print(people: [Person], sketched_rows: [TaggedRow], view: View) -> List<TaggedRow> {
+fn rows_in_print(people: [Person], sketched_rows: [Row], view: View) -> List<Row> {
   if sketched_rows.any(row => row.heads.any(at => view.shows(at))) { return sketched_rows }
-  untagged(rows.find(people.map(person => person.head.at).filter(at => view.shows(at))))
+  rows.find(people.map(person => person.head.at).filter(at => view.shows(at)))
 }
 
-pub fn untagged(found: [rows.Row]) -> List<TaggedRow> { found.map(heads => TaggedRow { heads }) }
+fn tag_of(row: Int?, found: [Row]) -> Text? { found[try row].tag }
 
-fn tag_of(row: Int?, found: [TaggedRow]) -> Text? { found[try row].tag }
-
-fn number_rows(found: [TaggedRow]) -> Map<Point, Int> {
+fn number_rows(found: [Row]) -> Map<Point, Int> {
   claim every head: Point { is_numbered_by(head, result.get(head), found) }
 
   var row_of = Map<Point, Int>()

@@ -3,8 +3,9 @@ import ./caption
 import ./direction
 import ./key
 import ./laps
-import ./lineup { TaggedRow }
+import ./lineup
 import ./naming { Person }
+import ./rows { Row }
 import ./sections { Section }
 import ./sketch { Sketch }
 import ./stated
@@ -15,7 +16,7 @@ pub data Report { text: Text, queries: List<Text> }
 pub type EmptyPrint {}
 
 // What the whole sketch says, whatever the print shows. The rows are from the back.
-data Survey { people: List<Person>, rows: List<TaggedRow>, queries: List<Text> }
+data Survey { people: List<Person>, rows: List<Row>, queries: List<Text> }
 
 // Names are attached before the crop, so that cutting off one of two heads can't settle a tie.
 pub fn make(typed: Str, view: View) -> Report {
@@ -53,23 +54,19 @@ fn survey(drawn: Sketch) -> Survey {
   if drawn.row_lines.is_empty() {
     found = lineup.rows_in_sketch(drawn.heads)
     about_laps = laps.find_doubtful(drawn.heads, found).map(at => laps.query(at))
-    return Survey {
-      people: named.people,
-      rows: lineup.untagged(found),
-      queries: about_names + about_laps,
-    }
+    return Survey { people: named.people, rows: found, queries: about_names + about_laps }
   }
 
   stated_rows = stated.resolve(drawn.row_lines, named.people, named.queries)
   Survey {
     people: named.people,
-    rows: stated_rows.map(row => TaggedRow { heads: row.heads, tag: row.tag }),
-    queries: about_names + stated.queries(drawn.heads, stated_rows),
+    rows: stated_rows,
+    queries: about_names + stated.queries(drawn.heads, stated_rows, drawn.row_lines),
   }
 }
 
 // Returns what the caption and the key have to say, before it's put into words.
-fn lay_out(people: [Person], sketched_rows: [TaggedRow], view: View) -> List<Section> {
+fn lay_out(people: [Person], sketched_rows: [Row], view: View) -> List<Section> {
   // Everyone inside the crop is listed once, with their own name or lack of one, and nobody else.
   claim every someone: Person {
     sections.everyone_in(result).count(figure => figure.person == someone)

@@ -4,8 +4,11 @@
 // told apart by their lines. They're grown from neighbor to neighbor, likeliest pair first.
 import ./geometry { Point, columns_per_line }
 
-// Heads from left to right.
-pub type Row = List<Point>
+// A row that's found or stated. Only a stated one can have a tag, or its heads in any order.
+pub data Row { heads: List<Point>, tag: Text? = none }
+
+// Heads from left to right, which may turn out to be a row or part of one.
+type Run = List<Point>
 
 // A row steps by one line at most, except where it already slopes the same way.
 const max_step = 1
@@ -22,23 +25,23 @@ data Link { left: Point, right: Point }
 pub fn find(heads: [Point]) -> List<Row> {
   runs = grow(heads)
   long_runs = runs.filter(run => run.size > 1)
-  if long_runs.is_empty() { return by_mean_depth(runs) }
+  if long_runs.is_empty() { return by_mean_depth(runs).map(run => Row { heads: run }) }
 
   ordered = back_to_front(long_runs.map(run => without_strays(run, long_runs)))
   var found = List<Row>()
   for index, run in ordered {
     if not is_between(run, behind: ordered[..index], ahead: ordered[index + 1..]) {
-      found.push(run)
+      found.push(Row { heads: run })
     }
   }
 
   found
 }
 
-fn grow(heads: [Point]) -> List<Row> {
+fn grow(heads: [Point]) -> List<Run> {
   links = possible_links(heads)
   spacing = usual_spacing(links)
-  var rows = List<Row>(), row_of = Map<Point, Size>()
+  var rows = List<Run>(), row_of = Map<Point, Size>()
   for index, head in heads {
     rows.push([head])
     row_of[head] = index
@@ -120,7 +123,7 @@ fn Link.cost(self, spacing: Int) -> Int {
 
 // Returns the two as one row, or none if that would put heads side by side that aren't. `a` has a
 // head to the left of one of `b`'s.
-fn join(a: Row, b: Row) -> Row? {
+fn join(a: Run, b: Run) -> Run? {
   tagged = (a.map(head => (head, true)) + b.map(head => (head, false))).sorted_by(
     ((head, _)) => head.column
   )
@@ -139,7 +142,7 @@ fn join(a: Row, b: Row) -> Row? {
 
 // True if the row would rise or fall on through the seam, from the left run to the right. Otherwise
 // a steep seam is no curve, but a jump from one row to the next.
-fn carries_on_slope(seam: Link, left: Row, right: Row) -> Bool {
+fn carries_on_slope(seam: Link, left: Run, right: Run) -> Bool {
   through = left.last_items(2) + right.first_items(2)
   for i in 1..through.size {
     if Link { left: through[i - 1], right: through[i] }.slope() != seam.slope() { return false }
@@ -149,8 +152,8 @@ fn carries_on_slope(seam: Link, left: Row, right: Row) -> Bool {
 }
 
 // Drops each head that's out of line with both its neighbors, and is as near to another row.
-fn without_strays(run: Row, runs: [Row]) -> Row {
-  var kept = Row()
+fn without_strays(run: Run, runs: [Run]) -> Run {
+  var kept = Run()
   for index, head in run {
     is_inner = 0 < index < run.size - 1
     step = if is_inner {
@@ -168,13 +171,13 @@ fn without_strays(run: Row, runs: [Row]) -> Row {
 }
 
 // True if the row has a head on each side of this one, and both are within `step` lines of it.
-fn passes_within(row: Row, head: Point, step: Int) -> Bool {
+fn passes_within(row: Run, head: Point, step: Int) -> Bool {
   (left, right) = flanks(row, head) else return false
   step_between(head, left) <= step and step_between(head, right) <= step
 }
 
 // Returns the row's nearest head on each side of this one, or none if the row doesn't reach it.
-fn flanks(row: Row, head: Point) -> (Point, Point)? {
+fn flanks(row: Run, head: Point) -> (Point, Point)? {
   left = try row.get(row.partition_point(other => other.column <= head.column) - 1)
   right = try row.get(row.partition_point(other => other.column < head.column))
   (left, right)
@@ -183,7 +186,7 @@ fn flanks(row: Row, head: Point) -> (Point, Point)? {
 // Children can happen to be level with each other. They aren't a row if they're each just below a
 // chin in a much longer one. Nor are they if they're scattered between two of those, and either are
 // few or are each on someone's lap.
-fn is_between(run: Row, behind: [Row], ahead: [Row]) -> Bool {
+fn is_between(run: Run, behind: [Run], ahead: [Run]) -> Bool {
   long_behind = behind.filter(row => row.size >= 2 * run.size)
   nearest = long_behind.last() else return false
   are_on_laps(run, nearest)
@@ -193,7 +196,7 @@ fn is_between(run: Row, behind: [Row], ahead: [Row]) -> Bool {
 }
 
 // True if every gap in the run is over one and a half times the row's average.
-fn is_scattered(run: Row, beside: Row) -> Bool {
+fn is_scattered(run: Run, beside: Run) -> Bool {
   span = beside[beside.size - 1].column - beside[0].column
   for i in 1..run.size {
     if 2 * (run[i].column - run[i - 1].column) * (beside.size - 1) <= 3 * span { return false }
@@ -202,7 +205,7 @@ fn is_scattered(run: Row, beside: Row) -> Bool {
   true
 }
 
-fn are_on_laps(run: Row, sitters: [Point]) -> Bool {
+fn are_on_laps(run: Run, sitters: [Point]) -> Bool {
   run.all(head => sitters.any(adult => is_on_lap(head, adult)))
 }
 
@@ -212,8 +215,8 @@ fn is_on_lap(head: Point, adult: Point) -> Bool {
 
 // A row waits for those that are plainly behind it. Averages alone could put it first, if it's
 // short and the rows bend differently. They decide the rest, and break any circle of waiting rows.
-fn back_to_front(rows: [Row]) -> List<Row> {
-  var waiting = by_mean_depth(rows), ordered = List<Row>()
+fn back_to_front(rows: [Run]) -> List<Run> {
+  var waiting = by_mean_depth(rows), ordered = List<Run>()
   var waits_for = waiting.map(row => waiting.count(other => is_plainly_behind(other, row)))
   while not waiting.is_empty() {
     next = waits_for.find(0) else 0
@@ -230,7 +233,7 @@ fn back_to_front(rows: [Row]) -> List<Row> {
 }
 
 // True if the rows overlap, and `back` is the higher all along the overlap.
-fn is_plainly_behind(back: Row, front: Row) -> Bool {
+fn is_plainly_behind(back: Run, front: Run) -> Bool {
   back[0].column <= front[front.size - 1].column
     and front[0].column <= back[back.size - 1].column
     and back.all(head => {
@@ -245,13 +248,13 @@ fn is_plainly_behind(back: Row, front: Row) -> Bool {
 
 // Rows are compared by how far they are from the longest one, since a short row at the low end of a
 // curve can have a lower average than the long row in front of it.
-fn by_mean_depth(rows: [Row]) -> List<Row> {
+fn by_mean_depth(rows: [Run]) -> List<Run> {
   longest = rows.max_by(row => row.size) else return []
   depths = rows.map(row => (mean_offset(row, longest), row))
   depths.sorted_by(((depth, _)) => depth).map(((_, row)) => row)
 }
 
-fn mean_offset(row: Row, from: Row) -> F64 {
+fn mean_offset(row: Run, from: Run) -> F64 {
   total = row.sum(head => {
     nearest =
       from.min_by(other => (other.column - head.column).abs()) else panic("a row has a head")

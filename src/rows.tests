@@ -6,10 +6,12 @@ import ./output
 import ./report
 import ./view { View }
 
+fn find_heads(heads: [Point]) -> List<Run> { find(heads).map(row => row.heads) }
+
 // In a drawing, each head is the number of the row that it should be found in, from the back, or
 // x if it's between rows.
 fn expect_rows(drawing: [Str]) {
-  var heads = List<Point>(), expected = List<Row>()
+  var heads = List<Point>(), expected = List<Run>()
   for line, typed in drawing {
     for column, byte in typed.bytes {
       if byte == ' ' { continue }
@@ -21,7 +23,7 @@ fn expect_rows(drawing: [Str]) {
     }
   }
 
-  expect find(heads) == expected.map(row => row.sorted_by(head => head.column))
+  expect find_heads(heads) == expected.map(row => row.sorted_by(head => head.column))
 }
 
 test "straight rows, in line or staggered" {
@@ -295,7 +297,7 @@ type Bend = Int where -1 <= it <= 1
 
 // Centered rows, three lines apart, that bend by one line for every two places from the middle.
 test "curved rows of any length are recovered" (sizes: [RowSize; 3], spacing: Spacing, bend: Bend) {
-  var expected = List<Row>()
+  var expected = List<Run>()
   for depth, size in sizes {
     expected.push(List.filled_by(size, place => {
       half_places = 2 * place - (size - 1)
@@ -306,7 +308,8 @@ test "curved rows of any length are recovered" (sizes: [RowSize; 3], spacing: Sp
     }))
   }
 
-  expect find(expected.flat_map(row => row).sorted_by(head => (head.line, head.column))) == expected
+  expect find_heads(expected.flat_map(row => row).sorted_by(head => (head.line, head.column)))
+    == expected
 }
 
 // Each head is between two of the next row's, and on one side it's only two lines from them.
@@ -320,7 +323,8 @@ test "steep, staggered curves are recovered if they're three lines apart" {
     }
   }))
 
-  expect find(expected.flat_map(row => row).sorted_by(head => (head.line, head.column))) == expected
+  expect find_heads(expected.flat_map(row => row).sorted_by(head => (head.line, head.column)))
+    == expected
 }
 
 type Coordinate = Int where 1 <= it <= 14
@@ -329,7 +333,7 @@ test "in any crowd, no head is in two rows, and each row runs left to right" (
   places: List<(Coordinate, Coordinate)>,
 ) {
   heads = Set.of(places.map(((line, column)) => Point { line, column })).keys()
-  found = find(heads)
+  found = find_heads(heads)
   members = found.flat_map(row => row)
   expect Set.of(members).size == members.size and members.all(head => heads.has(head))
   expect found.is_empty() == heads.is_empty()
@@ -343,10 +347,10 @@ test "in any crowd, no head is in two rows, and each row runs left to right" (
 type Curve = straight | uneven | arch | dip | uneven_arch
 
 // Every gap is at least `narrowest` columns, and is under one and a half times that.
-fn draw_row(edit rng: random.Rng, curve: Curve, narrowest: Int) -> Row {
+fn draw_row(edit rng: random.Rng, curve: Curve, narrowest: Int) -> Run {
   size = rng.between(2, 12)
   widest = (3 * narrowest - 1) / 2
-  var row = Row(), at = Point { line: 100, column: 1 }
+  var row = Run(), at = Point { line: 100, column: 1 }
   for place in 1..=size {
     row.push(at)
     outward = (2 * place - size).sign()
@@ -367,14 +371,14 @@ fn draw_row(edit rng: random.Rng, curve: Curve, narrowest: Int) -> Row {
 }
 
 // The nearest head on each side of a column, if the row reaches that far.
-fn model_flanks(row: Row, column: Int) -> List<Point> {
+fn model_flanks(row: Run, column: Int) -> List<Point> {
   left = row.last_where(head => head.column <= column) else return []
   right = row.first_where(head => head.column >= column) else return []
   [left, right]
 }
 
 // How many lines apart two rows are where they come closest.
-fn lines_apart(back: Row, front: Row) -> Int {
+fn lines_apart(back: Run, front: Run) -> Int {
   below =
     back.flat_map(head => model_flanks(front, head.column).map(other => other.line - head.line))
   above =
@@ -383,9 +387,9 @@ fn lines_apart(back: Row, front: Row) -> Int {
 }
 
 // Most rows come just as close to one behind them as `least_apart` allows.
-fn draw_rows(edit rng: random.Rng, curves: [Curve], least_apart: Int) -> List<Row> {
+fn draw_rows(edit rng: random.Rng, curves: [Curve], least_apart: Int) -> List<Run> {
   narrowest = rng.between(3, 12)
-  var drawn = List<Row>()
+  var drawn = List<Run>()
   for _ in 0..rng.between(1, 5) {
     curve = curves[rng.below(curves.size)]
     row = draw_row(edit rng, curve, narrowest)
@@ -398,13 +402,13 @@ fn draw_rows(edit rng: random.Rng, curves: [Curve], least_apart: Int) -> List<Ro
 }
 
 // Puts a child right below each of up to `most` people in the row.
-fn draw_laps(edit rng: random.Rng, row: Row, most: Size) -> List<Point> {
+fn draw_laps(edit rng: random.Rng, row: Run, most: Size) -> List<Point> {
   count = rng.between(0, most)
   rng.sample(row, count).map(sitter => sitter.moved(1, 0))
 }
 
 // The caption has to list just these rows, from the back, and then the children.
-fn expect_caption(drawn: [Row], children: [Point], child_mark: Str, is_mirrored: Bool) {
+fn expect_caption(drawn: [Run], children: [Point], child_mark: Str, is_mirrored: Bool) {
   var canvas = Canvas {}, names = Map<Point, Text>()
   for number, head in drawn.flat_map(row => row) + children {
     names[head] = one_letter_name(number)
@@ -445,10 +449,10 @@ test "straight rows need only be two lines apart" (seed: u64, is_mirrored: Bool)
 }
 
 // Each row is on a line of its own, starts anywhere, and has gaps of any width.
-fn draw_loose_rows(edit rng: random.Rng) -> List<Row> {
-  var drawn = List<Row>(), line = 1
+fn draw_loose_rows(edit rng: random.Rng) -> List<Run> {
+  var drawn = List<Run>(), line = 1
   for _ in 0..rng.between(2, 5) {
-    var row = Row(), column = rng.between(1, 60)
+    var row = Run(), column = rng.between(1, 60)
     for _ in 0..rng.between(2, 8) {
       row.push(Point { line, column })
       column += if rng.chance(0.25) { rng.between(11, 60) } else { rng.between(1, 10) }
@@ -464,7 +468,7 @@ fn draw_loose_rows(edit rng: random.Rng) -> List<Row> {
 test "straight rows are never mixed or split, whatever their gaps" (seed: u64) {
   var rng = random.new(seed)
   drawn = draw_loose_rows(edit rng)
-  found = find(drawn.flat_map(row => row))
+  found = find_heads(drawn.flat_map(row => row))
   expect found == drawn.filter(row => found.has(row))
 
   // Only two or three may be left out, as being between rows, with much longer ones on both sides.
@@ -481,7 +485,7 @@ test "four or more are a row, however long the rows around them are" (
   seed: u64,
   is_mirrored: Bool,
 ) {
-  var rng = random.new(seed), drawn = List<Row>(), line = 1
+  var rng = random.new(seed), drawn = List<Run>(), line = 1
   for _ in 0..rng.between(3, 6) {
     size = if rng.chance(0.5) { rng.between(4, 10) } else { rng.between(8, 30) }
     drawn.push(List.filled_by(size, place => Point { line, column: 60 * (2 * place + 1) / size }))

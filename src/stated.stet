@@ -1,13 +1,10 @@
 // Works out who is in the rows that a sketch's row lines state, and writes rows as row lines.
 import ./direction
 import ./geometry { Point }
-import ./lineup { TaggedRow }
 import ./naming { Person, Query }
+import ./rows { Row }
 import ./sketch { Entry, Head, RowLine }
 import ./spelling
-
-// `line` is the row line's number. The heads are in the order in which they were typed.
-pub data StatedRow { line: Int, tag: Text?, heads: List<Point> }
 
 pub data BadEntry { line: Int, text: Text, fault: Fault }
 
@@ -29,9 +26,9 @@ pub fn BadEntry.message(self) -> Text {
 // Everyone in the sketch, by each way in which a row line can refer to them.
 type Directory { by_place: Map<Point, List<Person>>, by_key: Map<Text?, List<Person>> }
 
-// `people` already have their names, so a row line can't name a head or settle a doubt. `doubts`
-// only explain a refusal.
-pub fn resolve(row_lines: [RowLine], people: [Person], doubts: [Query]) -> List<StatedRow> {
+// Returns a row for each row line, with its heads in the order typed. `people` already have their
+// names, so a row line can't name a head or settle a doubt. `doubts` only explain a refusal.
+pub fn resolve(row_lines: [RowLine], people: [Person], doubts: [Query]) -> List<Row> {
   // Each row has just the people on its line.
   claim if succeeds {
     result.size == row_lines.size
@@ -42,7 +39,7 @@ pub fn resolve(row_lines: [RowLine], people: [Person], doubts: [Query]) -> List<
   claim if succeeds { are_disjoint(result) }
 
   directory = Directory.of(people)
-  var stated = List<StatedRow>(), listed = Set<Point>()
+  var stated = List<Row>(), listed = Set<Point>()
   for index, row_line in row_lines {
     // The rows so far share nobody, and everyone in them is in `listed`.
     invariant stated.size == index and are_disjoint(stated)
@@ -78,16 +75,14 @@ pub fn resolve(row_lines: [RowLine], people: [Person], doubts: [Query]) -> List<
       heads.push(head)
     }
 
-    stated.push(StatedRow { line, tag: row_line.tag, heads })
+    stated.push(Row { heads, tag: row_line.tag })
   }
 
   stated
 }
 
-pub spec fn is_stated_by(row: StatedRow, row_line: RowLine, people: [Person]) -> Bool {
-  row.line == row_line.line
-    and row.tag == row_line.tag
-    and are_listed_by(row.heads, row_line, people)
+pub spec fn is_stated_by(row: Row, row_line: RowLine, people: [Person]) -> Bool {
+  row.tag == row_line.tag and are_listed_by(row.heads, row_line, people)
 }
 
 pub spec fn are_listed_by(heads: [Point], row_line: RowLine, people: [Person]) -> Bool {
@@ -107,7 +102,7 @@ spec fn fits(entry: Entry, person: Person) -> Bool {
   key_of(person) == spelling.key(entry.text)
 }
 
-spec fn are_disjoint(stated: [StatedRow]) -> Bool {
+spec fn are_disjoint(stated: [Row]) -> Bool {
   every j in 0..stated.size {
     every i in 0..j {
       every head in stated[j].heads { not stated[i].heads.has(head) }
@@ -166,19 +161,20 @@ fn Directory.look_up(self, entry: Entry) -> List<Person> {
   @by_key.get(spelling.key(entry.text)) else []
 }
 
-pub fn queries(heads: [Head], stated: [StatedRow]) -> List<Text> {
+// `stated` has a row for each row line.
+pub fn queries(heads: [Head], stated: [Row], row_lines: [RowLine]) -> List<Text> {
   about_heads = find_unlisted(heads, stated).map(
     head => "the head at {head.at.describe()} is in no stated row. Add it to one, or mark it *."
   )
   about_order = find_out_of_order(stated).map(
-    index => "the row on line {stated[index].line} is drawn behind the one on line "
-      + "{stated[index - 1].line}. State rows from the back."
+    index => "the row on line {row_lines[index].line} is drawn behind the one on line "
+      + "{row_lines[index - 1].line}. State rows from the back."
   )
 
   about_heads + about_order
 }
 
-fn find_unlisted(heads: [Head], stated: [StatedRow]) -> List<Head> {
+fn find_unlisted(heads: [Head], stated: [Row]) -> List<Head> {
   claim result
     == heads.filter(head => not head.is_held and every row in stated { not row.heads.has(head.at) })
 
@@ -187,7 +183,7 @@ fn find_unlisted(heads: [Head], stated: [StatedRow]) -> List<Head> {
 }
 
 // Returns the position of each row that's drawn behind the one that's stated just before it.
-fn find_out_of_order(stated: [StatedRow]) -> List<Int> {
+fn find_out_of_order(stated: [Row]) -> List<Int> {
   claim every index: Int {
     result.has(index)
       == (1 <= index < stated.size and is_higher(stated[index].heads, stated[index - 1].heads))
@@ -211,23 +207,23 @@ spec fn is_higher(heads: [Point], others: [Point]) -> Bool {
     }
 }
 
-fn is_drawn_behind(row: StatedRow, other: StatedRow) -> Bool {
+fn is_drawn_behind(row: Row, other: Row) -> Bool {
   claim result == is_higher(row.heads, other.heads)
 
-  (top, bottom) = row.extent()
-  (other_top, other_bottom) = other.extent()
+  (top, bottom) = extent(row)
+  (other_top, other_bottom) = extent(other)
   top < other_top and bottom < other_bottom
 }
 
 // Returns the lines of the row's top and bottom heads.
-fn StatedRow.extent(self) -> (Int, Int) {
-  lines = @heads.map(head => head.line)
+fn extent(row: Row) -> (Int, Int) {
+  lines = row.heads.map(head => head.line)
   (some(top), some(bottom)) = (lines.min(), lines.max()) else panic("a row has someone in it")
   (top, bottom)
 }
 
 // Returns a row line for each row, with its people in the caption's order.
-pub fn write(sketched_rows: [TaggedRow], people: [Person]) -> Text {
+pub fn write(sketched_rows: [Row], people: [Person]) -> Text {
   directory = Directory.of(people)
   var text = ""
   for row in sketched_rows {
