@@ -1,5 +1,6 @@
 // Finds the heads that were put in a row, but may be children on laps who weren't marked *.
 import ./geometry { Point }
+import ./queries { Query }
 import ./rows { Row }
 import ./sketch { Head }
 
@@ -7,16 +8,20 @@ import ./sketch { Head }
 const max_across = 2
 
 // A sketch can't tell a child on a lap from someone who's in the next row, so each is a query.
-pub fn find_doubtful(heads: [Head], sketched_rows: [Row]) -> List<Point> {
-  // They're just the heads that are in doubt, once each and in the same order.
-  claim result == heads.filter(head => is_in_doubt(head, heads, sketched_rows)).map(head => head.at)
+pub fn list_queries(heads: [Head], sketched_rows: [Row]) -> List<Query> {
+  // They're about just the heads that are in doubt, once each and in the same order.
+  claim result == heads
+    .filter(head => is_in_doubt(head, heads, sketched_rows))
+    .map(head => Query.on_lap(head.at))
 
   unheld = Set.of(heads.filter(head => not head.is_held).map(head => head.at))
   in_rows = Set.of(sketched_rows.flat_map(row => row.heads))
-  var doubtful = List<Point>()
+  var doubtful = List<Query>()
   for index, head in heads {
     invariant doubtful
-      == heads[..index].filter(done => is_in_doubt(done, heads, sketched_rows)).map(done => done.at)
+      == heads[..index]
+        .filter(done => is_in_doubt(done, heads, sketched_rows))
+        .map(done => Query.on_lap(done.at))
 
     // The two sets say the same as the lists that they were made from.
     prove in_rows.has(head.at) == any row in sketched_rows { row.heads.has(head.at) }
@@ -24,7 +29,7 @@ pub fn find_doubtful(heads: [Head], sketched_rows: [Row]) -> List<Point> {
       == any upper in heads { not upper.is_held and is_right_below(head.at, upper.at) }
 
     if not head.is_held and in_rows.has(head.at) and is_below_any(head.at, unheld) {
-      doubtful.push(head.at)
+      doubtful.push(:on_lap(head.at))
     }
   }
 
@@ -49,9 +54,4 @@ fn is_below_any(at: Point, others: Set<Point>) -> Bool {
   }
 
   false
-}
-
-pub fn query(at: Point) -> Text {
-  "the head at {at.describe()} is right below another. If it's a child who's held, mark it *. "
-    + "If not, leave a clear line between them."
 }

@@ -1,21 +1,13 @@
 // Decides which head each name belongs to. Whatever is in doubt becomes a query.
 import ./geometry { Point, squared_distance }
 import ./leaders { Leader }
+import ./queries { Query, is_about }
 import ./sketch { Head, Label, Sketch }
 
 // A name is beside a head if it's within five columns or two lines of it.
 const squared_reach = 25
 
 pub data Person { head: Head, label: Label? }
-
-pub type Query =
-  | torn(Label, List<Point>)     // The name is equally close to these heads.
-  | adrift(Label)                // The name is beside no head.
-  | forked(Label, List<Point>)   // The name's leader goes to all of these heads.
-  | dead_end(Label)              // The name's leader goes to no head.
-  | tangled(Label)               // The name is on several leaders, or shares its leader.
-  | unlabeled(Point)             // The leader that starts here has no name.
-  | crowded(Point, List<Label>)  // All of these names are for one head.
 
 pub data Naming { people: List<Person>, queries: List<Query> }
 
@@ -84,7 +76,7 @@ fn assign(heads: [Head], labels: [Label], traced: [Leader]) -> Naming {
   }
 
   people = heads.map(head => Person { head, label: sole_label(head.at, readings) })
-  Naming { people, queries: queries(heads, readings, traced) }
+  Naming { people, queries: list_queries(heads, readings, traced) }
 }
 
 spec fn is_on_leader(label: Label, traced: [Leader]) -> Bool {
@@ -156,15 +148,6 @@ spec fn apart(label: Label, head: Point) -> Int {
   across = if before > 0 { before } else if after > 0 { after } else { 0 }
   down = head.line - label.at.line
   across * across + 4 * down * down
-}
-
-spec fn is_about(query: Query, label: Label) -> Bool {
-  match query {
-    :torn(asked, _) | :forked(asked, _) | :adrift(asked) | :dead_end(asked) | :tangled(asked) =>
-      asked == label
-    :crowded(_, rivals) => rivals.has(label)
-    :unlabeled(_) => false
-  }
 }
 
 // A name that's on a leader never falls back to the head beside it.
@@ -241,7 +224,7 @@ fn sole_label(head: Point, readings: [Reading]) -> Label? {
   if rivals.size == 1 { rivals[0].label } else { none }
 }
 
-fn queries(heads: [Head], readings: [Reading], traced: [Leader]) -> List<Query> {
+fn list_queries(heads: [Head], readings: [Reading], traced: [Leader]) -> List<Query> {
   claim every reading in readings {
     if reading.verdict is :doubtful(query) { result.has(query) }
   }
@@ -287,38 +270,3 @@ fn crowding(head: Point, readings: [Reading]) -> Query? {
   rivals = readings.filter(reading => reading.is_for(head))
   if rivals.size > 1 { :crowded(head, rivals.map(reading => reading.label)) } else { none }
 }
-
-// The names that the query is about.
-pub fn Query.labels(self) -> List<Label> {
-  claim every label: Label { result.has(label) == is_about(self, label) }
-
-  match self {
-    :torn(label, _) | :forked(label, _) | :adrift(label) | :dead_end(label) | :tangled(label) => [
-      label,
-    ]
-    :crowded(_, rivals) => rivals
-    :unlabeled(_) => []
-  }
-}
-
-pub fn Query.message(self) -> Text {
-  match self {
-    :torn(label, heads) => "{quote(label)} is equally close to {list_heads(heads)}. Which is it?"
-    :adrift(label) => "{quote(label)} isn't beside any head. Whose name is it?"
-    :forked(label, heads) =>
-      "the leader from {quote(label)} could lead to {list_heads(heads)}. Which is it?"
-    :dead_end(label) => "the leader from {quote(label)} reaches no head. Whose name is it?"
-    :tangled(label) => "{quote(label)} shares a leader, or has more than one. Whose name is it?"
-    :unlabeled(start) => "the leader at {start.describe()} reaches no name. Which is it for?"
-    :crowded(head, labels) => {
-      names = labels.map(label => quote(label)).join(" and ")
-      "the head at {head.describe()} is named {names}. Which is right?"
-    }
-  }
-}
-
-fn list_heads(heads: [Point]) -> Text {
-  "the heads at " + heads.map(head => head.describe()).join(" and at ")
-}
-
-fn quote(label: Label) -> Text { "\"{label.text}\" ({label.at.describe()})" }

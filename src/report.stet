@@ -5,6 +5,7 @@ import ./key
 import ./laps
 import ./lineup
 import ./naming { Person }
+import ./queries { Query }
 import ./rows { Row }
 import ./sections { Section }
 import ./sketch { Sketch }
@@ -16,22 +17,24 @@ pub data Report { text: Text, queries: List<Text> }
 pub type EmptyPrint {}
 
 // What the whole sketch says, whatever the print shows. The rows are from the back.
-data Survey { people: List<Person>, rows: List<Row>, queries: List<Text> }
+data Survey { people: List<Person>, rows: List<Row>, queries: List<Query> }
 
 // Names are attached before the crop, so that cutting off one of two heads can't settle a tie.
 pub fn make(typed: Str, view: View) -> Report {
   whole = survey(sketch.read(typed))
   parts = lay_out(whole.people, whole.rows, view)
   if parts.is_empty() { fail EmptyPrint {} }
-  text = "{caption.write(parts)}\n{key.write(parts)}"
-  Report { text: direction.mark_lines(text), queries: whole.queries }
+  Report.of("{caption.write(parts)}\n{key.write(parts)}", whole.queries)
 }
 
 // Returns the sketch's rows as row lines, in place of the caption and the key.
 pub fn draft_rows(typed: Str) -> Report {
   whole = survey(sketch.read(typed))
-  text = stated.write(whole.rows, whole.people)
-  Report { text: direction.mark_lines(text), queries: whole.queries }
+  Report.of(stated.write(whole.rows, whole.people), whole.queries)
+}
+
+fn Report.of(text: Str, doubts: [Query]) -> Report {
+  Report { text: direction.mark_lines(text), queries: doubts.map(query => query.message()) }
 }
 
 fn survey(drawn: Sketch) -> Survey {
@@ -50,19 +53,15 @@ fn survey(drawn: Sketch) -> Survey {
   }
 
   named = naming.attach(drawn)
-  about_names = named.queries.map(query => query.message())
-  if drawn.row_lines.is_empty() {
+  (sketched_rows, about_rows) = if drawn.row_lines.is_empty() {
     found = lineup.rows_in_sketch(drawn.heads)
-    about_laps = laps.find_doubtful(drawn.heads, found).map(at => laps.query(at))
-    return Survey { people: named.people, rows: found, queries: about_names + about_laps }
+    (found, laps.list_queries(drawn.heads, found))
+  } else {
+    listed = stated.resolve(drawn.row_lines, named.people, named.queries)
+    (listed, stated.list_queries(drawn.heads, listed, drawn.row_lines))
   }
 
-  stated_rows = stated.resolve(drawn.row_lines, named.people, named.queries)
-  Survey {
-    people: named.people,
-    rows: stated_rows,
-    queries: about_names + stated.queries(drawn.heads, stated_rows, drawn.row_lines),
-  }
+  Survey { people: named.people, rows: sketched_rows, queries: named.queries + about_rows }
 }
 
 // Returns what the caption and the key have to say, before it's put into words.

@@ -23,6 +23,8 @@ data Link { left: Point, right: Point }
 // Returns the rows from back to front, leaving out anyone who's between rows. There's at least one
 // row unless there are no heads.
 pub fn find(heads: [Point]) -> List<Row> {
+  claim every row in result { row.tag is none }
+
   runs = grow(heads)
   long_runs = runs.filter(run => run.size > 1)
   if long_runs.is_empty() { return by_mean_depth(runs).map(run => Row { heads: run }) }

@@ -1,7 +1,8 @@
 // Works out who is in the rows that a sketch's row lines state, and writes rows as row lines.
 import ./direction
 import ./geometry { Point }
-import ./naming { Person, Query }
+import ./naming { Person }
+import ./queries { Query }
 import ./rows { Row }
 import ./sketch { Entry, Head, RowLine }
 import ./spelling
@@ -161,15 +162,19 @@ fn Directory.look_up(self, entry: Entry) -> List<Person> {
   @by_key.get(spelling.key(entry.text)) else []
 }
 
-// `stated` has a row for each row line.
-pub fn queries(heads: [Head], stated: [Row], row_lines: [RowLine]) -> List<Text> {
-  about_heads = find_unlisted(heads, stated).map(
-    head => "the head at {head.at.describe()} is in no stated row. Add it to one, or mark it *."
-  )
-  about_order = find_out_of_order(stated).map(
-    index => "the row on line {row_lines[index].line} is drawn behind the one on line "
-      + "{row_lines[index - 1].line}. State rows from the back."
-  )
+pub fn list_queries(heads: [Head], stated: [Row], row_lines: [RowLine]) -> List<Query> {
+  proved require stated.size == row_lines.size
+
+  // A row that's out of order is queried by the numbers of its own line and the one before.
+  claim every index in 1..stated.size {
+    if is_higher(stated[index].heads, stated[index - 1].heads) {
+      result.has(:out_of_order(row_lines[index].line, row_lines[index - 1].line))
+    }
+  }
+
+  about_heads = find_unlisted(heads, stated).map(head => Query.unlisted(head.at))
+  about_order = find_out_of_order(stated)
+    .map(index => Query.out_of_order(row_lines[index].line, row_lines[index - 1].line))
 
   about_heads + about_order
 }
