@@ -17,6 +17,12 @@ pub fn Point.moved(self, down: Int, across: Int) -> Point {
   Point { line: @line + down, column: @column + across }
 }
 
+// A head is right below another if it's on the next line, and at most two columns to either side.
+// This returns each place where that other may be.
+pub fn Point.places_right_above(self) -> [Point; 5] {
+  [@moved(-1, -2), @moved(-1, -1), @moved(-1, 0), @moved(-1, 1), @moved(-1, 2)]
+}
+
 pub fn Point.describe(self) -> Text { "line {@line}, column {@column}" }
 
 expect squared_distance(Point { line: 1, column: 1 }, Point { line: 3, column: 4 }) == 25

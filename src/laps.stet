@@ -4,9 +4,6 @@ import ./queries { Query }
 import ./rows { Row }
 import ./sketch { Head }
 
-// A head is right below another if it's on the next line, and within this many columns.
-const max_across = 2
-
 // A sketch can't tell a child on a lap from someone who's in the next row, so each is a query.
 pub fn list_queries(heads: [Head], sketched_rows: [Row]) -> List<Query> {
   // They're about just the heads that are in doubt, once each and in the same order.
@@ -49,9 +46,5 @@ spec fn is_right_below(lower: Point, upper: Point) -> Bool {
 fn is_below_any(at: Point, others: Set<Point>) -> Bool {
   claim result == any other: Point { others.has(other) and is_right_below(at, other) }
 
-  for across in -max_across..=max_across {
-    if others.has(at.moved(-1, across)) { return true }
-  }
-
-  false
+  at.places_right_above().any(place => others.has(place))
 }

@@ -185,20 +185,24 @@ fn flanks(row: Run, head: Point) -> (Point, Point)? {
   (left, right)
 }
 
-// Children can happen to be level with each other. They aren't a row if they're each just below a
-// chin in a much longer one. Nor are they if they're scattered between two of those, and either are
-// few or are each on someone's lap.
+// Children can happen to be level with each other. So a run that has a much longer row behind it is
+// no row if it's a scattered few, or if all of it is on laps.
 fn is_between(run: Run, behind: [Run], ahead: [Run]) -> Bool {
-  long_behind = behind.filter(row => row.size >= 2 * run.size)
-  nearest = long_behind.last() else return false
-  are_on_laps(run, nearest)
-    or (ahead.any(row => row.size >= 2 * run.size)
-      and is_scattered(run, beside: nearest)
-      and (run.size <= max_scattered or are_on_laps(run, behind.flat_map(row => row))))
+  long_behind = behind.find_last_where(row => is_much_longer(row, run)) else return false
+  is_scattered = ahead.any(row => is_much_longer(row, run))
+    and is_widely_spaced(run, beside: behind[long_behind])
+  is_a_scattered_few = is_scattered and run.size <= max_scattered
+
+  // A whole row may stand right below another, so as a rule, only the long row's laps count. But a
+  // scattered run is unlikely to be a row anyway, so it may be on any laps behind it.
+  sitters = if is_scattered { behind } else { behind[long_behind..long_behind + 1] }
+  is_a_scattered_few or are_on_laps(run, sitters)
 }
 
+fn is_much_longer(row: Run, than: Run) -> Bool { row.size >= 2 * than.size }
+
 // True if every gap in the run is over one and a half times the row's average.
-fn is_scattered(run: Run, beside: Run) -> Bool {
+fn is_widely_spaced(run: Run, beside: Run) -> Bool {
   span = beside[beside.size - 1].column - beside[0].column
   for i in 1..run.size {
     if 2 * (run[i].column - run[i - 1].column) * (beside.size - 1) <= 3 * span { return false }
@@ -207,12 +211,13 @@ fn is_scattered(run: Run, beside: Run) -> Bool {
   true
 }
 
-fn are_on_laps(run: Run, sitters: [Point]) -> Bool {
-  run.all(head => sitters.any(adult => is_on_lap(head, adult)))
+// True if each head in the run is right below someone in one of these rows.
+fn are_on_laps(run: Run, sitters: [Run]) -> Bool {
+  run.all(head => head.places_right_above().any(at => sitters.any(row => has_head_at(row, at))))
 }
 
-fn is_on_lap(head: Point, adult: Point) -> Bool {
-  head.line == adult.line + 1 and is_stacked(head, adult)
+fn has_head_at(row: Run, at: Point) -> Bool {
+  row.get(row.partition_point(head => head.column < at.column)) == at
 }
 
 // A row waits for those that are plainly behind it. Averages alone could put it first, if it's
