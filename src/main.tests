@@ -90,46 +90,6 @@ test "a row that begins with # is refused, and isn't taken for a note" with scen
   })
 }
 
-test "a dotted leader is refused, but initials and harmless notes aren't" with scenarios {
-  with_tool(() => {
-    expect run_command("", input: "Awa.....@       @ Ba\n")
-      == refused("line 1, column 1: \"Awa.....\" has a run of dots. Draw a leader with -")
-    expect run_command("", input: "# Sitting @ noon\n  #2 of 3\n@ J. P. Koné     @ Ba Jr.\n")
-      == CommandResult {
-        stdout: """
-          Left to right: J. P. Koné, Ba Jr.
-
-          Key
-
-            1                2
-
-          1  J. P. Koné
-          2  Ba Jr.
-
-          """,
-      }
-  })
-}
-
-test "a name that's partly known is printed" with scenarios {
-  with_tool(() => {
-    expect run_command("", input: "@ ? Traoré     @ Awa ?     @ ?\n") == CommandResult {
-      stdout: """
-        Left to right: ? Traoré, Awa ?, [unidentified].
-
-        Key
-
-          1              2           3
-
-        1  ? Traoré
-        2  Awa ?
-        3  [unidentified]
-
-        """,
-    }
-  })
-}
-
 test "a reader that goes away ends the tool with 141" with scenarios {
   with_tool(() => {
     process = start_command("pair")

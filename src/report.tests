@@ -122,28 +122,6 @@ test "in any tangle of leaders, each head is listed, and each name is printed on
   }
 }
 
-table Doubt | before: Str | after: Str {
-  touching  | "?"         | "?"
-  spaced    | "? "        | " ?"
-  hyphen    | "?-"        | "-?"
-}
-
-const known_parts: List<Text> = ["x", "Traoré", "2", "é", "߂", "王", "(Sy)", "unknown"]
-
-test "one letter or digit keeps a name, whatever question marks are around it" (
-  before: List<Doubt>,
-  after: List<Doubt>,
-) {
-  start = before.map(doubt => doubt.before).join("")
-  end = after.map(doubt => doubt.after).join("")
-  for middle in known_parts + ["?"] {
-    name = "{start}{middle}{end}"
-    shown = if middle == "?" { "[unidentified]" } else { name }
-    printed = make("@ {name}", View {}).text.replace("\u{200e}", "")
-    expect printed == "Pictured: {shown}.\n\nKey\n\n  1\n\n1  {shown}\n"
-  }
-}
-
 test "a damaged sketch is captioned or refused, and never crashes" (position: u16, new_char: Char) {
   var chars = "{family}\n      |\n Ba --+ /\n       @".char_list()
   chars[Int(position) % chars.size] = new_char

@@ -1,5 +1,6 @@
 // Reads a typed sketch into its heads, its names, the strokes of its leaders and its row lines.
 import unicode
+import ./drawing { count_heads, has_head, with_plain_spaces }
 import ./geometry { Point }
 
 // `is_held` marks a child on a lap or in someone's arms.
@@ -8,7 +9,7 @@ pub data Head { at: Point, is_held: Bool = false }
 // A name as it's typed. It covers `width` columns from `at`.
 pub data Label { text: Text, at: Point, width: Width }
 
-type Width = Int where it >= 1
+pub type Width = Int where it >= 1
 
 pub type Shape = level | upright | rising | falling | corner
 
@@ -88,7 +89,7 @@ pub fn read(text: Str) -> Sketch {
     if line.starts_with("=") {
       sketch.row_lines.push(read_row_line(index + 1, line))
     } else if not unindented.starts_with("#") {
-      sketch.add_line(index + 1, chars)
+      drawing.read_line(edit sketch, index + 1, chars)
     } else if chars.find_where(c => is_line_break(c)) is some(position) {
       // An editor may show what follows as a line of the drawing.
       before = chars[..position].sum(c => if c == '\t' { 1 } else { unicode.char_width(c) })
@@ -115,40 +116,6 @@ spec fn is_one_line(chars: [Char]) -> Bool {
   every c in chars { Int(c) is not 0x0b | 0x0c | 0x0d | 0x85 | 0x2028 | 0x2029 }
 }
 
-spec fn count_heads(chars: [Char]) -> Int { chars.count(c => c is '@' | '*') }
-
-fn Sketch.add_line(edit self, line: Int, chars: [Char]) {
-  claim if succeeds { @heads.size == old @heads.size + count_heads(chars) }
-
-  var index = 0, column = 1
-  while index < chars.size {
-    at = Point { line, column }
-    first = chars[index]
-    size = if is_name_char(first) { name_size(chars[index..]) } else { 1 }
-    token = chars[index..index + size]
-    width = token.sum(c => unicode.char_width(c))
-
-    match first {
-      '@' => @heads.push(Head { at })
-      '*' => @heads.push(Head { at, is_held: true })
-      '-' => @strokes.push(Stroke { at, shape: :level })
-      '|' => @strokes.push(Stroke { at, shape: :upright })
-      '/' => @strokes.push(Stroke { at, shape: :rising })
-      '\\' => @strokes.push(Stroke { at, shape: :falling })
-      '+' => @strokes.push(Stroke { at, shape: :corner })
-      '\t' => fail Mistake.tab(at)
-      else => if is_name_char(first) {
-        @labels.push(read_label(token, at, width))
-      } else if not is_blank(first) {
-        fail Mistake.stray(at, first)
-      }
-    }
-
-    index += size
-    column += width
-  }
-}
-
 fn read_row_line(line: Int, typed: Str) -> RowLine {
   claim if succeeds { count_heads(typed.char_list()) == 0 }
 
@@ -170,12 +137,10 @@ fn read_row_line(line: Int, typed: Str) -> RowLine {
 // A tag is whatever the drawing would read as one whole name that's known.
 fn read_tag(line: Int, text: Str) -> Text {
   var drawn = Sketch {}
-  drawn.add_line(line, text.char_list()) catch _ { fail Mistake.bad_tag(line, text) }
+  drawing.read_line(edit drawn, line, text.char_list()) catch _ { fail Mistake.bad_tag(line, text) }
   if drawn.labels is [label] and label.text == text and not label.is_unknown() { return text }
   fail Mistake.bad_tag(line, text)
 }
-
-fn has_head(chars: [Char]) -> Bool { chars.any(c => c is '@' | '*') }
 
 // A line's own LF or CR LF is already gone.
 fn is_line_break(c: Char) -> Bool {
@@ -186,54 +151,3 @@ fn read_place(text: Str) -> Point? {
   (line, some(column)) = text.cut('/') else return none
   Point { line: try Int.of(try line.to_u64()), column: try Int.of(try column.to_u64()) }
 }
-
-fn with_plain_spaces(chars: [Char]) -> Text {
-  var text = ""
-  for c in chars {
-    text.push_char(if is_blank(c) { ' ' } else { c })
-  }
-
-  text
-}
-
-fn read_label(chars: [Char], at: Point, width: Int) -> Label {
-  text = with_plain_spaces(chars)
-  label = Label { text, at, width: Width.of(width) else fail Mistake.not_a_name(at, text) }
-  if not label.is_unknown() and not chars.any(c => unicode.is_letter(c) or unicode.is_digit(c)) {
-    fail Mistake.not_a_name(at, label.text)
-  }
-
-  if label.text.contains("..") or label.text.contains(". .") { fail Mistake.dotted(at, label.text) }
-  label
-}
-
-// A name goes on across a single space or hyphen, as in "Marie-Ange Diarra".
-fn name_size(chars: [Char]) -> Int {
-  claim 0 <= result <= chars.size and count_heads(chars[..result]) == 0
-
-  var size = 0
-  for index, c in chars {
-    if is_name_char(c) {
-      size = index + 1
-    } else if index > size or not (is_blank(c) or c == '-') {
-      break
-    }
-  }
-
-  size
-}
-
-// A semicolon is left out, so that a caption can always use it to separate names.
-fn is_name_char(c: Char) -> Bool {
-  claim if c is '@' | '*' { not result }
-
-  unicode.is_letter(c)
-    or unicode.is_digit(c)
-    or unicode.category(c) is :nonspacing_mark | :spacing_mark
-    or c is '.' | ',' | '?' | '&' | '(' | ')' | '[' | ']'
-    or c is '\'' | '"' | '‘' | '’' | '“' | '”' | '«' | '»'
-    or c is '\u{200c}' | '\u{200d}'  // Some scripts are spelled with these joiners.
-}
-
-// French keyboards and word processors put in no-break spaces, which look like any other.
-fn is_blank(c: Char) -> Bool { unicode.category(c) is :space_separator }

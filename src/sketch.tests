@@ -1,37 +1,8 @@
-fn at(line: Int, column: Int) -> Point { Point { line, column } }
-
-fn names(text: Str) -> List<Text> { read(text).labels.map(label => label.text) }
+pub fn at(line: Int, column: Int) -> Point { Point { line, column } }
 
 pub fn refusal(text: Str) -> Text {
   _ = read(text) catch mistake { return mistake.message() }
   "accepted"
-}
-
-test "heads and names are found where they're typed" {
-  expect read(" @ Awa\n\n   *") == Sketch {
-    heads: [Head { at: at(1, 2) }, Head { at: at(3, 4), is_held: true }],
-    labels: [Label { text: "Awa", at: at(1, 4), width: 3 }],
-  }
-}
-
-test "a name has single spaces and hyphens, and ends at two spaces or a head" {
-  expect names("@ Marie-Ange N'Diaye  J.-P. Koné@Ɲɛlɛ (2) @ ?")
-    == ["Marie-Ange N'Diaye", "J.-P. Koné", "Ɲɛlɛ (2)", "?"]
-  expect names("@ Awa\u{a0}Sy") == ["Awa Sy"]
-}
-
-test "a hyphen that isn't between letters is part of a leader line" {
-  expect names("Sy-@-Awa--Ba - Ly") == ["Sy", "Awa", "Ba", "Ly"]
-  expect read("Jean-Paul-@").strokes == [Stroke { at: at(1, 10), shape: :level }]
-}
-
-test "question marks alone stand for an unknown name" {
-  expect read("@ ?  ? ?  ?-?  Awa ?").labels.map(label => label.is_unknown())
-    == [true, true, true, false]
-}
-
-test "columns are counted as they look, and not in bytes" {
-  expect read(each("Keïta @", "Kei\u{308}ta @", "王小a @")).heads == [Head { at: at(1, 7) }]
 }
 
 test "comments, a byte-order mark and CR LF move nothing" {
@@ -45,27 +16,17 @@ test "a note may only hold a head after # and an ordinary space in column 1" {
   expect refusal(each("#*", "#\t@", "#\u{a0}@")).starts_with("line 1, column 1: this note holds")
 }
 
-test "what can't be read for sure is refused, with its place" {
-  expect refusal(each("", "O Awa")) == "the sketch has no heads. Mark each one with @"
-  expect refusal("@\tAwa") == "line 1, column 2: a tab has no fixed width. Use spaces"
-  expect refusal("\n@ > Awa") == "line 2, column 3: \">\" has no meaning in a sketch"
-  expect refusal("@ A\u{1b}") == "line 1, column 4: U+001B has no meaning in a sketch"
-  expect refusal("@ \u{1160}").contains("isn't a name")  // This letter takes no space.
-  expect refusal("@ ...") == "line 1, column 3: \"...\" isn't a name. Write ? if it's unknown"
-  expect refusal(each("@ . .", "?...@")).contains("isn't a name")
+pub table Piece | text: Str {
+  head          | "@"
+  child         | "*"
+  space         | " "
+  word          | "Sy"
+  dash          | "-"
+  unknown       | "?"
+  newline       | "\n"
 }
 
-table Piece | text: Str {
-  head      | "@"
-  child     | "*"
-  space     | " "
-  word      | "Sy"
-  dash      | "-"
-  unknown   | "?"
-  newline   | "\n"
-}
-
-fn marks_in(text: Str) -> List<Head> {
+pub fn marks_in(text: Str) -> List<Head> {
   var marks = List<Head>()
   for line, typed in text.lines() {
     if typed.starts_with("# ") { continue }
@@ -77,11 +38,6 @@ fn marks_in(text: Str) -> List<Head> {
   }
 
   marks
-}
-
-test "every mark is one head, whatever it touches" (pieces: List<Piece>) {
-  text = "@" + pieces.map(piece => piece.text).join("")
-  expect read(text).heads == marks_in(text)
 }
 
 table Opening | text: Str {
@@ -143,66 +99,6 @@ test "a line break in a note is placed by width on screen, even before the # or 
   expect refusal("# 王e\u{301}\u{85}\n@").starts_with("line 1, column 6: U+0085")
   expect refusal("@\n \u{c}# note").starts_with("line 2, column 2: U+000C")
   expect refusal("# note\r\r\n@").starts_with("line 1, column 7: U+000D")
-}
-
-const words: List<Text> = ["Sy", "Traoré", "N'Diaye", "Ouédraogo-Coulibaly", "J.", "2", "(aîné)"]
-const dividers: List<Text> = ["  ", "@", " * ", "--", " - ", "|", "\n"]
-
-type Choice = Int where 0 <= it <= 6
-
-test "every name is read whole, however long it is and whatever ends it" (
-  choices: List<(Choice, List<Choice>, Choice)>,
-) {
-  var text = "@", expected = List<Text>()
-  for (first, others, divider) in choices {
-    name = ([first] + others).map(choice => words[choice]).join(" ")
-    expected.push(name)
-    text.add(name + dividers[divider])
-  }
-
-  expect names(text) == expected
-  expect read(text).labels.all(label => not label.is_unknown())
-}
-
-table Joint | text: Str {
-  touching  | ""
-  spaced    | " "
-  no_break  | "\u{a0}"
-  hyphen    | "-"
-}
-
-table Part | text: Str {
-  dot      | "."
-  initial  | "J."
-  surname  | "Koné"
-}
-
-type Parts = List<(Part, Joint)> where it.size <= 4
-
-test "a name is refused just if it has two dots that touch or are a space apart, anywhere in it" (
-  before: Parts,
-  after: Parts,
-) {
-  parts = before + [(Part.surname, Joint.touching)] + after
-  var name = "", has_run = false
-  for index, (part, joint) in parts {
-    if index > 0 {
-      name.add(joint.text)
-      if part is :dot and joint is not :hyphen and parts[index - 1].0 is :dot | :initial {
-        has_run = true
-      }
-    }
-
-    name.add(part.text)
-  }
-
-  text = "@\n @{name}@"
-  shown = name.replace("\u{a0}", " ")
-  if has_run {
-    expect refusal(text) == "line 2, column 3: \"{shown}\" has a run of dots. Draw a leader with -"
-  } else {
-    expect names(text) == [shown]
-  }
 }
 
 test "a row line counts as a line, but is no part of the drawing" {
