@@ -82,26 +82,10 @@ test "a sketch that can't be read prints no caption, and exits with 2" with scen
   })
 }
 
-test "a row that begins with # is refused, and isn't taken for a note" with scenarios {
-  with_tool(() => {
-    expect run_command("", input: "  @ Sy      @ Ba\n\n\n#3 @      @ Awa      @ Ami\n") == refused(
-      "line 4, column 1: this note holds a head. Remove the #, or start the line with \"# \""
-    )
-  })
-}
-
 test "a reader that goes away ends the tool with 141" with scenarios {
   with_tool(() => {
     process = start_command("pair")
     process.close_output()
     expect process.wait_for_exit(1m) == 141
-  })
-}
-
-test "a note that holds a line break is refused, and doesn't swallow the row after it"
-    with scenarios {
-  with_tool(() => {
-    expect run_command("", input: "# note\u{2028}@ Sy      @ Ba\n\n\n@ Awa     @ Ami\n")
-      == refused("line 1, column 7: U+2028 has no meaning in a sketch")
   })
 }

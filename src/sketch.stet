@@ -2,6 +2,7 @@
 import unicode
 import ./drawing { count_heads, has_head, with_plain_spaces }
 import ./geometry { Point }
+import ./notes
 
 // `is_held` marks a child on a lap or in someone's arms.
 pub data Head { at: Point, is_held: Bool = false }
@@ -84,19 +85,12 @@ pub fn read(text: Str) -> Sketch {
     // Every head on the lines so far has been read.
     invariant sketch.heads.size == lines[..index].sum(done => heads_on(done))
 
-    chars = line.char_list()
-    unindented = line.trim_start()
     if line.starts_with("=") {
       sketch.row_lines.push(read_row_line(index + 1, line))
-    } else if not unindented.starts_with("#") {
-      drawing.read_line(edit sketch, index + 1, chars)
-    } else if chars.find_where(c => is_line_break(c)) is some(position) {
-      // An editor may show what follows as a line of the drawing.
-      before = chars[..position].sum(c => if c == '\t' { 1 } else { unicode.char_width(c) })
-      fail Mistake.stray(Point { line: index + 1, column: before + 1 }, chars[position])
-    } else if not line.starts_with("# ") and has_head(chars) {
-      // This may be a row that begins with its number, as in "#3 @".
-      fail Mistake.head_in_note(Point { line: index + 1, column: line.size - unindented.size + 1 })
+    } else if notes.is_note(line) {
+      notes.check(index + 1, line)
+    } else {
+      drawing.read_line(edit sketch, index + 1, line.char_list())
     }
   }
 
@@ -104,7 +98,7 @@ pub fn read(text: Str) -> Sketch {
   sketch
 }
 
-spec fn heads_on(line: Str) -> Int {
+pub spec fn heads_on(line: Str) -> Int {
   if line.starts_with("# ") and is_one_line(line.char_list()) {
     0
   } else {
@@ -140,11 +134,6 @@ fn read_tag(line: Int, text: Str) -> Text {
   drawing.read_line(edit drawn, line, text.char_list()) catch _ { fail Mistake.bad_tag(line, text) }
   if drawn.labels is [label] and label.text == text and not label.is_unknown() { return text }
   fail Mistake.bad_tag(line, text)
-}
-
-// A line's own LF or CR LF is already gone.
-fn is_line_break(c: Char) -> Bool {
-  c is '\u{b}' | '\u{c}' | '\r' | '\u{85}' | '\u{2028}' | '\u{2029}'
 }
 
 fn read_place(text: Str) -> Point? {
