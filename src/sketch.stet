@@ -1,8 +1,10 @@
-// Reads a typed sketch into its heads, its names, the strokes of its leaders and its row lines.
+// What a typed sketch holds, and what can be wrong with it. Each of its lines is a row line, a note
+// or a line of the drawing, and each kind has its own module to read it.
 import unicode
-import ./drawing { count_heads, has_head, with_plain_spaces }
+import ./drawing { count_heads }
 import ./geometry { Point }
 import ./notes
+import ./row_lines
 
 // `is_held` marks a child on a lap or in someone's arms.
 pub data Head { at: Point, is_held: Bool = false }
@@ -85,12 +87,16 @@ pub fn read(text: Str) -> Sketch {
     // Every head on the lines so far has been read.
     invariant sketch.heads.size == lines[..index].sum(done => heads_on(done))
 
-    if line.starts_with("=") {
-      sketch.row_lines.push(read_row_line(index + 1, line))
-    } else if notes.is_note(line) {
+    if notes.is_note(line) {
       notes.check(index + 1, line)
+      continue
+    }
+
+    chars = line.char_list()
+    if chars.first() == '=' {
+      sketch.row_lines.push(row_lines.read(index + 1, chars[1..]))
     } else {
-      drawing.read_line(edit sketch, index + 1, line.char_list())
+      drawing.read_line(edit sketch, index + 1, chars)
     }
   }
 
@@ -108,35 +114,4 @@ pub spec fn heads_on(line: Str) -> Int {
 
 spec fn is_one_line(chars: [Char]) -> Bool {
   every c in chars { Int(c) is not 0x0b | 0x0c | 0x0d | 0x85 | 0x2028 | 0x2029 }
-}
-
-fn read_row_line(line: Int, typed: Str) -> RowLine {
-  claim if succeeds { count_heads(typed.char_list()) == 0 }
-
-  chars = typed.char_list()
-  body = with_plain_spaces(chars[1..])
-  (before, after) = body.cut(':')
-  list = after else before
-  entries = list.split(';').map(part => part.trim_chars(" ")).filter(text => not text.is_empty())
-  tag = if after is none { none } else { read_tag(line, before.trim_chars(" ")) }
-  if has_head(chars) {
-    culprit = entries.first_where(text => has_head(text.char_list())) else panic("a tag has none")
-    fail Mistake.head_in_row_line(line, culprit)
-  }
-
-  if entries.is_empty() { fail Mistake.empty_row(line) }
-  RowLine { line, tag, entries: entries.map(text => Entry { text, place: read_place(text) }) }
-}
-
-// A tag is whatever the drawing would read as one whole name that's known.
-fn read_tag(line: Int, text: Str) -> Text {
-  var drawn = Sketch {}
-  drawing.read_line(edit drawn, line, text.char_list()) catch _ { fail Mistake.bad_tag(line, text) }
-  if drawn.labels is [label] and label.text == text and not label.is_unknown() { return text }
-  fail Mistake.bad_tag(line, text)
-}
-
-fn read_place(text: Str) -> Point? {
-  (line, some(column)) = text.cut('/') else return none
-  Point { line: try Int.of(try line.to_u64()), column: try Int.of(try column.to_u64()) }
 }
