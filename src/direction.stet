@@ -25,10 +25,16 @@ pub fn mark_lines(text: Str) -> Text {
   marked
 }
 
-// A viewer counts N'Ko and Adlam digits as letters, and passes over a few that are like accents.
+// A viewer goes by a line's first character whose Bidi_Class is L, R or AL (Unicode's UAX #9, rule
+// P2). The unicode package doesn't have that property, so this takes any letter, with the
+// exceptions among letters and digits that are in UnicodeData.txt, as of Unicode 14.
 fn sets_direction(c: Char) -> Bool {
   match Int(c) {
+    // These are the digits of class R, which are those of N'Ko and Adlam.
     0x7c0..=0x7c9 | 0x1e950..=0x1e959 => true
+
+    // These are the letters of class ON, which have no direction. All are modifier letters, such as
+    // primes, free-standing accents and tone marks.
     0x2b9 | 0x2ba | 0x2c6..=0x2cf | 0x2ec | 0x374 | 0x2e2f | 0xa67f | 0xa717..=0xa71f | 0xa788 =>
       false
     else => unicode.is_letter(c)

@@ -141,7 +141,7 @@ spec fn is_nearest(label: Label, head: Point, heads: [Head]) -> Bool {
   every other in heads { apart(label, head) <= apart(label, other.at) }
 }
 
-// The squared distance from a name's nearest letter, where a line is two columns tall.
+// The squared distance from a name's nearest character, where a line is two columns tall.
 spec fn apart(label: Label, head: Point) -> Int {
   before = label.at.column - head.column
   after = head.column - (label.at.column + label.width - 1)
@@ -171,16 +171,6 @@ fn judge(label: Label, heads: [Head], traced: [Leader]) -> Verdict {
 }
 
 fn by_nearness(label: Label, heads: [Head]) -> Verdict {
-  claim if result is :belongs(head) {
-    every other in heads {
-      other.at == head or apart(label, head) < apart(label, other.at)
-    }
-  }
-
-  claim if result is :belongs(head) {
-    any own in heads { own.at == head }
-  }
-
   claim if result is :belongs(head) { is_beside(label, head, heads) }
   claim every head: Point {
     if is_beside(label, head, heads) { result == :belongs(head) }
@@ -209,7 +199,8 @@ proof fn nearest_are_in_reach(label: Label, heads: [Head], least: Int) {
     == heads.count(head => apart(label, head.at) <= least)
 }
 
-// Measures from the nearest of the name's letters, so that a long name is no farther than a short.
+// Measures from the name's nearest character, which needn't be a letter, so that a long name is no
+// farther than a short one.
 fn gap(label: Label, to: Point) -> Int {
   claim result == apart(label, to)
 

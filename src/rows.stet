@@ -10,7 +10,8 @@ pub data Row { heads: List<Point>, tag: Text? = none }
 // Heads from left to right, which may turn out to be a row or part of one.
 type Run = List<Point>
 
-// A row steps by one line at most, except where it already slopes the same way.
+// Runs are joined across a step of one line, or of two where they already slope the same way. That
+// doesn't limit a found row's steps, since dropping a stray leaves its two neighbors side by side.
 const max_step = 1
 const max_step_at_end = 2
 

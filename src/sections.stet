@@ -268,10 +268,14 @@ fn ordinal(number: Int) -> Text {
   }
 }
 
+// Accents count here on purpose, though `spelling.key` drops them. That's for a row line, where
+// they may be left untyped. A caption prints them, so its reader can tell Koné from Kone.
+fn namesake_key(name: Str) -> Text { unicode.name_key(name) }
+
 fn count_names(figures: [Figure]) -> Map<Text, Int> {
   var counts = Map<Text, Int>()
   for figure in figures {
-    if figure.person.name() is some(name) { counts.increment(unicode.name_key(name)) }
+    if figure.person.name() is some(name) { counts.increment(namesake_key(name)) }
   }
 
   counts
@@ -303,7 +307,8 @@ table bearing(down: Int, across: Int) -> Str {
   _   | _      => "behind and to the right of"
 }
 
-// Whatever the wording, it never sends a reader the wrong way.
+// Whatever the wording, it never sends a reader the wrong way. The claim of `place_near` only says
+// that `bearing` agrees with `side`, and would still hold if both had left and right swapped.
 pub proof fn bearing_never_misleads(down: Int, across: Int) {
   claim if bearing(down, across).contains("left") { across < 0 }
   claim if bearing(down, across).contains("right") { across >= 0 }
@@ -317,7 +322,7 @@ fn Landmark.describe(self, name_counts: Map<Text, Int>) -> Text {
 
   name = @figure.person.name() else return "the unidentified person ({@place})"
   shown = @figure.shown_name()
-  if name_counts.get(unicode.name_key(name)) == 1 { shown } else { "{shown} ({@place})" }
+  if name_counts.get(namesake_key(name)) == 1 { shown } else { "{shown} ({@place})" }
 }
 
 expect [1, 2, 3, 4, 11, 13, 21, 112].map(number => ordinal(number)).join(" ")

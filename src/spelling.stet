@@ -2,6 +2,7 @@
 import unicode
 
 // Two names have the same key if they differ only in capitals and accents. It's never printed.
+// Descriptions go by a stricter key on purpose, which is `sections.namesake_key`.
 pub fn key(name: Str) -> Text {
   // Accents go before capitals, since U+0345 would fold to a letter.
   bare = Text.from_chars(unicode.nfd(name).char_list().filter(c => not is_accent(c)))
