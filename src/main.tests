@@ -35,7 +35,7 @@ test "a query leaves a placeholder, and exits with 1" with scenarios {
 
 const wedding: [u8] = embed "../examples/wedding.txt"
 
-test "the example in README.md has the captions that it shows" with scenarios {
+test "the wedding in README.md has the captions that it shows" with scenarios {
   with_tool(() => {
     write_file("wedding", wedding)
     whole = run_command("wedding")
@@ -70,6 +70,25 @@ test "the example in README.md has the captions that it shows" with scenarios {
 
         """,
     }
+  })
+}
+
+const guessed: [u8] = embed "../examples/curves.txt"
+const corrected: [u8] = embed "../examples/curves-corrected.txt"
+
+test "the curved rows in README.md are guessed and corrected as it shows" with scenarios {
+  with_tool(() => {
+    write_file("guessed", guessed)
+    write_file("corrected", corrected)
+    expect run_command("guessed --rows")
+      == CommandResult { stdout: "= Nana; Awa; 2/21; 2/31; Ly\n= 4/16; Sira; Bo; Ami\n" }
+    result = run_command("corrected")
+    expect result.exit_code == 0
+    expect result.stdout.cut_text("\n\n").0 == """
+      Back row, standing, left to right: Sy, Awa, Ba, [unidentified], Ly.
+      Front row, seated, left to right: Nana, Ba, Sira, Bo, Ami.
+      In front of Sira: Ali.
+      """
   })
 }
 

@@ -1,0 +1,5 @@
+@ Sy                                    @ Ly
+          @ Awa     @ Ba      @
+Nana @                                       @ Ami
+               @ Ba      @ Sira    @ Bo
+                         * Ali
