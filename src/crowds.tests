@@ -21,6 +21,10 @@ pub table Layout | column_step: Int {
 const max_lines = 12
 const max_columns = 32
 
+// Some shapes are rare, such as a tie between two sitters in a mirrored print. So a test that calls
+// this runs several times for each seed, with a different crowd each time.
+pub fn each_rng(seed: u64) -> random.Rng { random.new(seed *% 8 +% u64(each(0..8))) }
+
 // Heads are close enough for ties to be common, and some names are missing or shared. The sitters
 // are in reading order.
 pub fn draw_crowd(edit rng: random.Rng, layout: Layout) -> List<Sitter> {

@@ -1,7 +1,7 @@
 // Tests of --rows, which prints a sketch's rows as a draft of its row lines.
 import random
 import server/scenarios { CommandResult, run_command }
-import ./crowds { draw_crowd, draw_view, type_crowd }
+import ./crowds { draw_crowd, draw_view, each_rng, type_crowd }
 import ./main { refused, with_tool }
 import ./report
 import ./stated { curves, draw_sitting, name_or_place, tag_of }
@@ -48,7 +48,7 @@ test "--rows gives places for names that differ only in accents" with scenarios 
 }
 
 test "a draft of stated rows has the same rows and tags, in the caption's order" (seed: u64) {
-  var rng = random.new(seed), expected = ""
+  var rng = each_rng(seed), expected = ""
   sitting = draw_sitting(edit rng)
   for row in 0..sitting.rows.size {
     entries = sitting.rows[row]
@@ -72,7 +72,7 @@ fn expect_draft_to_change_nothing(drawing: Str, view: View) {
 test "adding a sketch's draft below it changes neither the caption nor the key of any print" (
   seed: u64,
 ) {
-  var rng = random.new(seed)
+  var rng = each_rng(seed)
   crowd = draw_crowd(edit rng, :in_files)
   expect_draft_to_change_nothing(type_crowd(crowd), draw_view(edit rng, crowd))
 }

@@ -1,5 +1,4 @@
-import random
-import ./crowds { draw_crowd, draw_view, print_crowd }
+import ./crowds { draw_crowd, draw_view, each_rng, print_crowd }
 import ./output
 import ./report
 import ./view { View }
@@ -32,7 +31,7 @@ test "the plan is widened where numbers would run together" {
 }
 
 test "the plan has each head where the viewer sees it" (seed: u64) {
-  var rng = random.new(seed)
+  var rng = each_rng(seed)
   crowd = draw_crowd(edit rng, :anywhere)
   view = draw_view(edit rng, crowd)
   var drawn = List<Point>()

@@ -1,9 +1,9 @@
 // Tests of how rows are titled, and how people between them are described.
-import random
 import server/scenarios { CommandResult, run_command }
 import ./caption { caption }
 import ./crowds {
-  Group, Sitter, draw_crowd, draw_view, groups_in, model_ordinal, model_titles, print_crowd,
+  Group, Sitter, draw_crowd, draw_view, each_rng, groups_in, model_ordinal, model_titles,
+  print_crowd,
 }
 import ./main { with_tool }
 import ./output
@@ -95,7 +95,7 @@ test "a description takes Ba and BA for one name, but not Koné and Kone" with s
 // seen. They take the rows as printed, since rows.tests checks how those are found.
 
 test "each sentence runs from the viewer's left, and the titled rows come first" (seed: u64) {
-  var rng = random.new(seed)
+  var rng = each_rng(seed)
   crowd = draw_crowd(edit rng, :anywhere)
   view = draw_view(edit rng, crowd)
   groups = groups_in(crowd, view)
@@ -150,7 +150,7 @@ fn model_place(sitter: Sitter, groups: [Group], view: View) -> Text {
 test "someone between rows is placed by the nearest person in a row, as the viewer sees them" (
   seed: u64,
 ) {
-  var rng = random.new(seed)
+  var rng = each_rng(seed)
   crowd = draw_crowd(edit rng, :anywhere)
   view = draw_view(edit rng, crowd)
   groups = groups_in(crowd, view)

@@ -2,7 +2,7 @@
 // printed. spelling.tests has those of which head a name fits, and drafts.tests those of --rows.
 import random
 import server/scenarios { CommandResult, run_command }
-import ./crowds { Sitter, draw_crowd, draw_view, model_titles, read_groups, type_crowd }
+import ./crowds { Sitter, draw_crowd, draw_view, each_rng, model_titles, read_groups, type_crowd }
 import ./main { refused, with_tool }
 import ./output { caption_of }
 import ./report
@@ -279,7 +279,7 @@ pub fn draw_sitting(edit rng: random.Rng) -> Sitting {
 }
 
 test "everyone in the print who's on a row line is in that row, and nobody else is" (seed: u64) {
-  var rng = random.new(seed)
+  var rng = each_rng(seed)
   sitting = draw_sitting(edit rng)
   view = draw_view(edit rng, sitting.crowd)
   printed = report.make(sitting.typed, view).text
@@ -313,7 +313,7 @@ test "everyone in the print who's on a row line is in that row, and nobody else 
 test "just the unlisted heads and then the rows out of order are queried, last, whatever the print" (
   seed: u64,
 ) {
-  var rng = random.new(seed), expected = List<Text>()
+  var rng = each_rng(seed), expected = List<Text>()
   sitting = draw_sitting(edit rng)
   for sitter in sitting.crowd {
     if sitter.is_held or sitting.rows.any(row => row.has(sitter)) { continue }

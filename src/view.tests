@@ -1,7 +1,6 @@
 // Tests of what a crop or a mirror does to a print.
-import random
 import server/scenarios { CommandResult, run_command }
-import ./crowds { Sitter, draw_crowd, draw_view, groups_in }
+import ./crowds { Sitter, draw_crowd, draw_view, each_rng, groups_in }
 import ./main { refused, with_tool }
 import ./output
 import ./report
@@ -92,7 +91,7 @@ fn rows_in(crowd: [Sitter], view: View) -> List<List<Sitter>> {
 }
 
 test "a crop or a mirror doesn't regroup the rows, and a held child is in none" (seed: u64) {
-  var rng = random.new(seed)
+  var rng = each_rng(seed)
   crowd = draw_crowd(edit rng, :anywhere)
   view = draw_view(edit rng, crowd)
   whole = rows_in(crowd, View {})
